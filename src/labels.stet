@@ -1,0 +1,63 @@
+// The labels that tell one series from another.
+
+pub data Label { name: Text, value: Text }
+
+// A set of labels. They're kept in order of name, so two sets are equal, and hash alike, whatever
+// order they were written in.
+pub type Labels { pub readonly items: List<Label> }
+  claim every i in 1..@items.size { @items[i - 1].name < @items[i].name }
+
+Labels is Equal
+
+// Returns none if two of the labels have the same name.
+pub fn Labels.of(take items: List<Label>) -> Labels? {
+  claim (result is not none) == (old items).all_distinct(label => label.name)
+  claim if result is some(labels) { is_permutation(labels.items, old items) }
+
+  items.sort_with(by_name)
+  for i in 1..items.size {
+    if items[i - 1].name == items[i].name { return none }
+  }
+
+  prove every i in 1..items.size { items[i - 1].name < items[i].name }
+  prove every i in 0..items.size {
+    every j in 0..i { items[j].name < items[i].name }
+  }
+
+  proof permutation_distinct(items, old items, label => label.name)
+  Labels { items }
+}
+
+fn by_name(a: Label, b: Label) -> Bool { a.name < b.name }
+
+// Returns the value of the label with this name.
+pub fn Labels.get(self, name: Str) -> Str? {
+  from self
+
+  label = try @items.first_where(label => label.name == name)
+  label.value
+}
+
+// Prints the labels as they'd appear in a line, as in {code="200",path="/a"}.
+Labels is Shown {
+  fn text(self) -> Text {
+    pairs = @items.map(label => "{label.name}=\"{escaped(label.value)}\"")
+    "\{{pairs.join(",")}}"
+  }
+}
+
+fn escaped(value: Str) -> Text {
+  value.replace(`\`, `\\`).replace(`"`, `\"`).replace("\n", `\n`)
+}
+
+// The same labels make the same set, in whatever order they're given.
+pub proof fn order_is_ignored(a: List<Label>, b: List<Label>) {
+  require is_permutation(a, b)
+
+  claim Labels.of(a) == Labels.of(b)
+
+  permutation_distinct(a, b, label => label.name)
+  if Labels.of(a) is some(first) and Labels.of(b) is some(second) {
+    permutation_sorted(first.items, second.items, by_name)
+  }
+}
