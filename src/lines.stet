@@ -1,13 +1,19 @@
 // Reads one line at a time. Which lines belong together is decided elsewhere.
 
+import ./kinds { Kind }
 import ./labels { Label, Labels }
 
-pub type Line = ignored | sample(Sample) | malformed(Subject, SyntaxError)
+pub type Line =
+  | ignored
+  | help(name: Str, text: Text)
+  | kind(name: Str, kind: Kind)
+  | sample(Sample)
+  | malformed(Subject, SyntaxError)
 
 pub data Sample { name: Str, labels: Labels, value: F64, timestamp_ms: Int? }
 
 // What a malformed line was about, if it could be read that far.
-pub type Subject = unknown | sample(name: Str)
+pub type Subject = unknown | family(name: Str) | sample(name: Str)
 
 // The column counts bytes, from 1.
 pub data SyntaxError { column: Int, mistake: Mistake }
@@ -24,6 +30,7 @@ pub table Mistake     | message: Str {
   repeated_label_name | "two of these labels have the same name"
   bad_value           | "expected a number that fits in 64 bits, +Inf, -Inf or NaN"
   bad_timestamp       | "expected a timestamp in whole milliseconds"
+  unknown_kind        | "expected counter, gauge, histogram, summary or untyped"
   trailing_text       | "expected the end of the line"
 }
 
@@ -37,10 +44,23 @@ const single_quoted_stops = ascii_set(`'\`)
 pub fn parse_line(line: [u8]) -> Line {
   var cursor = Cursor { line, at: 0 }
   cursor.skip_blanks()
-  if cursor.peek() is none or cursor.eat('#') { return :ignored }
+  if cursor.peek() is none { return :ignored }
+  if cursor.eat('#') { return parse_comment(cursor) }
 
   name = cursor.metric_name() catch error { return :malformed(:unknown, error) }
   :sample(cursor.sample(name) catch error { return :malformed(:sample(name), error) })
+}
+
+fn parse_comment(take cursor: Cursor) -> Line {
+  keyword = cursor.word()
+  if keyword != "HELP" and keyword != "TYPE" { return :ignored }
+
+  name = cursor.metric_name() catch error { return :malformed(:unknown, error) }
+  {
+    if keyword == "HELP" { Line.help(name, cursor.help()) } else { Line.kind(name, cursor.kind()) }
+  } catch error {
+    :malformed(:family(name), error)
+  }
 }
 
 // Reads a decimal number, an infinity or NaN.
@@ -48,6 +68,30 @@ pub fn parse_number(text: [u8]) -> F64? { text.to_float() else text.to_inf_or_na
 
 // Each method that reads a token also skips the blanks after it.
 type Cursor { line: [u8], at: Size } where at <= line.size
+
+// Help is only prose, so a backslash that starts no escape is kept as it is.
+fn Cursor.help(edit self) -> Text {
+  start = @at
+  var text = List<u8>()
+  while @peek() is some(byte) {
+    if byte == '\\' and @line.get(@at + 1) is some(code) and unescaped(code) is some(meant) {
+      text.push(meant)
+      @at += 2
+    } else {
+      text.push(byte)
+      @at += 1
+    }
+  }
+
+  text.into_text() else fail error_at(start, :not_utf8)
+}
+
+fn Cursor.kind(edit self) -> Kind {
+  start = @at
+  kind = Kind.from_name(@word().utf8_lossy().lower_ascii()) else fail error_at(start, :unknown_kind)
+  @expect_end()
+  kind
+}
 
 fn Cursor.sample(edit self, name: Str) -> Sample {
   labels = @labels()

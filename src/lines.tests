@@ -47,8 +47,28 @@ test "a printed value and timestamp read back the same" (value: F64, timestamp_m
   expect sample.timestamp_ms == timestamp_ms
 }
 
-test "blank lines and comments are ignored" {
-  expect parse_line(each("", " \t", "#", " # a 1")) is :ignored
+test "blank lines and other comments are ignored" {
+  expect parse_line(each("", " \t", "#", " # a 1", "# HELPER a b", "# type a gauge")) is :ignored
+  expect parse_line(concat(["# ", [0xff]])) is :ignored
+}
+
+test "a TYPE comment declares a kind" {
+  kind = each(Kind.all)
+  expect parse_line("# TYPE a {kind.name}") == :kind("a", kind)
+  expect parse_line("#TYPE\ta  {kind.name.upper_ascii()} ") == :kind("a", kind)
+}
+
+test "a HELP comment's text runs to the end of the line" {
+  expect parse_line(`# HELP a Two\nlines, "#1" \\n`) == :help("a", "Two\nlines, \"#1\" \\n")
+  expect parse_line(`# HELP a Files in C:\temp\`) == :help("a", `Files in C:\temp\`)
+  expect parse_line("# HELP a") == :help("a", "")
+}
+
+test "a mistake in a declaration is reported at its column" {
+  expect error_in(each("# TYPE ", "# HELP 1a text")) == (8, :bad_metric_name)
+  expect error_in(each("# TYPE a ", "# TYPE a meter")) == (10, :unknown_kind)
+  expect error_in("# TYPE a gauge x") == (16, :trailing_text)
+  expect error_in(concat(["# HELP a ", [0xff]])) == (10, :not_utf8)
 }
 
 test "a mistake is reported at its column" {
@@ -68,5 +88,6 @@ test "a mistake is reported at its column" {
 
 test "a malformed line keeps its name, if that could be read" {
   expect parse_line("a one") is :malformed(:sample("a"), _)
+  expect parse_line("# TYPE a meter") is :malformed(:family("a"), _)
   expect parse_line("a.b 1") is :malformed(:unknown, _)
 }
