@@ -38,6 +38,16 @@ pub fn Labels.get(self, name: Str) -> Str? {
   label.value
 }
 
+// Removes the label with this name, and returns its value.
+pub fn Labels.remove(edit self, name: Str) -> Text? {
+  claim every label: Label {
+    @items.has(label) == ((old @items).has(label) and label.name != name)
+  }
+
+  at = try @items.find_where(label => label.name == name)
+  @items.remove(at).value
+}
+
 // Prints the labels as they'd appear in a line, as in {code="200",path="/a"}.
 Labels is Shown {
   fn text(self) -> Text {

@@ -1,0 +1,53 @@
+// Works out what a sample means in its family: which series it's in, and which part of that series.
+
+import ./kinds { Kind, Role }
+import ./labels { Labels }
+import ./lines { Sample, parse_number }
+import ./problems { Reason }
+
+// A bucket's bound or a quantile's rank. It's 0 in the other roles, which a series has one of.
+pub type Level = F64 where not it.is_nan()
+
+pub data Reading { line: Int, role: Role, level: Level, value: F64, timestamp_ms: Int? }
+
+// Returns the labels of the sample's series, which leave out a bucket's le or a summary's quantile.
+pub fn interpret(take sample: Sample, line: Int, kind: Kind, role: Role) -> (Labels, Reading)
+    fails Reason {
+  var labels = take sample.labels
+  level = take_level(edit labels, kind, role)
+  check_value(sample.value, kind, role)
+  (labels, Reading { line, role, level, value: sample.value, timestamp_ms: sample.timestamp_ms })
+}
+
+fn take_level(edit labels: Labels, kind: Kind, role: Role) -> Level fails Reason {
+  name = level_label(kind) else return 0.0
+  written = labels.remove(name)
+  if role is not :bucket | :quantile {
+    if written is not none { fail :misplaced_label(name) }
+    return 0.0
+  }
+
+  level = parse_number(written else fail :missing_label(name))
+  if role == :bucket {
+    return Level.of(level else fail :bad_bound) else fail :bad_bound
+  }
+
+  if level is some(rank) and 0.0 <= rank <= 1.0 { rank } else { fail :bad_quantile }
+}
+
+fn level_label(kind: Kind) -> Str? {
+  match kind {
+    :histogram => "le"
+    :summary => "quantile"
+    :counter | :gauge | :untyped => none
+  }
+}
+
+fn check_value(value: F64, kind: Kind, role: Role) fails Reason {
+  match role {
+    :bucket | :count => if not value.is_finite() or value < 0.0 { fail :bad_count }
+    // NaN passes, since that's how a service says that it couldn't read a counter.
+    :value => if kind == :counter and value < 0.0 { fail :negative_counter }
+    :quantile | :sum => {}
+  }
+}
