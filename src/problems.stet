@@ -1,5 +1,6 @@
 // What can be wrong with a text, and where.
 
+import ./kinds { Role }
 import ./lines { SyntaxError }
 
 // Lines are counted from 1. The family is none if the line's name couldn't be read.
@@ -13,6 +14,11 @@ pub type Reason =
   | bad_quantile
   | bad_count
   | negative_counter
+  | duplicate(first_line: Int)
+  | mixed_timestamps(first_line: Int)
+  | missing(Role)  // A histogram's bucket is the one for +Inf.
+  | falling_count(lower_bucket_line: Int)
+  | wrong_total(last_bucket_line: Int)
 
 Problem is Shown {
   fn text(self) -> Text {
@@ -32,6 +38,12 @@ Reason is Shown {
       :bad_quantile => "quantile has to be a number from 0 to 1"
       :bad_count => "a count has to be finite, and can't be negative"
       :negative_counter => "a counter can't be negative"
+      :duplicate(line) => "this series is a duplicate of line {line}"
+      :mixed_timestamps(line) => "this timestamp differs from line {line}, in the same series"
+      :missing(:bucket) => "this series has no bucket for +Inf"
+      :missing(role) => "this series has no {role.name}"
+      :falling_count(line) => "this bucket counts fewer than the lower one on line {line}"
+      :wrong_total(line) => "this count differs from the +Inf bucket on line {line}"
     }
   }
 }
