@@ -22,7 +22,9 @@ pub data Series<T: Owned> { labels: Labels, value: T, timestamp_ms: Int?, line: 
 type Readings = List<Reading> where not it.is_empty()
 
 // A family's readings so far, grouped by series.
-pub type Gathered { by_labels: Map<Labels, Readings> = Map() }
+pub type Gathered { by_labels: Map<Labels, Readings> }
+
+pub fn Gathered.new() -> Gathered { Gathered { by_labels: Map() } }
 
 pub fn Gathered.add(edit self, take labels: Labels, reading: Reading) {
   if edit @by_labels.get(labels) is some(readings) {

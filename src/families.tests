@@ -2,7 +2,7 @@ import ./labels { Label }
 
 // Each reading is for the series with this path, and its value is its line.
 fn gathered(paths: [Str]) -> Gathered {
-  var all = Gathered {}
+  var all = Gathered.new()
   for index, path in paths {
     labels = Labels.of([Label { name: "path", value: path }]) else panic("there's only one label")
     line = index + 1

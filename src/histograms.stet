@@ -12,9 +12,9 @@ pub type Histogram {
 
 Histogram is Equal
 
-pub type Flaw = falls_at(index: Size) | no_infinite_bucket | wrong_total
+internal type Flaw = falls_at(index: Size) | no_infinite_bucket | wrong_total
 
-pub fn Histogram.of(take buckets: List<Bucket>, sum: F64, count: F64) -> Histogram fails Flaw {
+internal fn Histogram.of(take buckets: List<Bucket>, sum: F64, count: F64) -> Histogram fails Flaw {
   require bounds_rise(buckets)
 
   claim succeeds == (counts_never_fall(old buckets) and ends_at(old buckets, count))

@@ -19,7 +19,9 @@ table allows(kind: Kind, role: Role) -> Bool {
 }
 
 // Finds a sample's family, given the kind that's declared for each family's name.
-pub fn owner_of(name: Str, declared: Map<Str, Kind>) -> Owner {
+pub fn owner_of(name: Str, declared: Map<Text, Kind>) -> Owner {
+  from name
+
   // A name only leads to another family if that family's kind allows its suffix.
   claim match result {
     :family(base, role) => if base == name {
@@ -65,7 +67,7 @@ fn bare_role(kind: Kind) -> Role? {
   }
 }
 
-fn suffixed_owner(name: Str, declared: Map<Str, Kind>) -> (Str, Role)? {
+fn suffixed_owner(name: Str, declared: Map<Text, Kind>) -> (Str, Role)? {
   from name
 
   (base, role) = try split_suffix(name)
@@ -80,7 +82,7 @@ fn split_suffix(name: Str) -> (Str, Role)? {
 }
 
 // The rule for suffixes, written apart from the code that it checks.
-spec fn may_join(name: Str, base: Str, role: Role, declared: Map<Str, Kind>) -> Bool {
+spec fn may_join(name: Str, base: Str, role: Role, declared: Map<Text, Kind>) -> Bool {
   kind = declared.get(base)
   match role {
     :bucket => name.bytes == base.bytes + "_bucket".bytes and kind == :histogram

@@ -1,4 +1,6 @@
-fn declared(kinds: [(Str, Kind)]) -> Map<Str, Kind> { Map.of(kinds, pair => pair) }
+fn declared(kinds: [(Str, Kind)]) -> Map<Text, Kind> {
+  Map.of(kinds, ((name, kind)) => (copy name, kind))
+}
 
 test "a histogram takes its buckets, sum and count, but not its bare name" {
   kinds = declared([("a", :histogram)])

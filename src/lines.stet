@@ -63,6 +63,8 @@ fn parse_comment(take cursor: Cursor) -> Line {
   }
 }
 
+pub fn is_comment(line: [u8]) -> Bool { line.get(line.skip(0, blanks)) == '#' }
+
 // Reads a decimal number, an infinity or NaN.
 pub fn parse_number(text: [u8]) -> F64? { text.to_float() else text.to_inf_or_nan() }
 

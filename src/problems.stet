@@ -8,6 +8,10 @@ pub data Problem { line: Int, family: Text?, reason: Reason }
 
 pub type Reason =
   | malformed(SyntaxError)
+  | conflicting_type(first_line: Int)
+  | conflicting_help(first_line: Int)
+  | contested_name(other_family: Text)
+  | needs_suffix
   | missing_label(name: Text)
   | misplaced_label(name: Text)
   | bad_bound
@@ -32,6 +36,10 @@ Reason is Shown {
   fn text(self) -> Text {
     match self {
       :malformed(error) => error.mistake.message
+      :conflicting_type(line) => "line {line} declares another type"
+      :conflicting_help(line) => "line {line} has other help"
+      :contested_name(other) => "this sample could also belong to {other}"
+      :needs_suffix => "a histogram's samples have to end in _bucket, _sum or _count"
       :missing_label(name) => "this sample needs the label {name}"
       :misplaced_label(name) => "a sum or a count can't have the label {name}"
       :bad_bound => "le has to be a number or +Inf"
