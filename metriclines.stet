@@ -3,6 +3,9 @@
 
 pub module
 
+// The text comes from other people's services.
+must not panic
+
 import ./src/assembly
 import ./src/families
 import ./src/histograms
@@ -36,6 +39,8 @@ const byte_order_mark: [u8] = [0xef, 0xbb, 0xbf]
 
 // Reads a whole text, whose lines can be in any order. It can be given as a Str or as bytes.
 pub fn parse(text: [u8]) -> Report {
+  claim terminates
+
   (sound, found) = assembly.assemble((text.strip_prefix(byte_order_mark) else text).lines())
   Report { families: sound, problems: found }
 }

@@ -15,7 +15,7 @@ Histogram is Equal
 internal type Flaw = falls_at(index: Size) | no_infinite_bucket | wrong_total
 
 internal fn Histogram.of(take buckets: List<Bucket>, sum: F64, count: F64) -> Histogram fails Flaw {
-  require bounds_rise(buckets)
+  proved require bounds_rise(buckets)
 
   claim succeeds == (counts_never_fall(old buckets) and ends_at(old buckets, count))
   claim if succeeds {
@@ -33,7 +33,7 @@ internal fn Histogram.of(take buckets: List<Bucket>, sum: F64, count: F64) -> Hi
   Histogram { buckets, sum, count }
 }
 
-fn bounds_rise(buckets: [Bucket]) -> Bool {
+spec fn bounds_rise(buckets: [Bucket]) -> Bool {
   every i in 1..buckets.size { buckets[i - 1].bound < buckets[i].bound }
 }
 
