@@ -36,6 +36,14 @@ pub fn Gathered.add(edit self, take labels: Labels, reading: Reading) {
 
 // Fails with the faults of all the series that are inconsistent.
 pub fn Gathered.into_metrics(take self, kind: Kind) -> Metrics fails Inconsistent {
+  claim if succeeds {
+    match result {
+      :counter(all) | :gauge(all) | :untyped(all) => are_distinct(all)
+      :histogram(all) => are_distinct(all)
+      :summary(all) => are_distinct(all)
+    }
+  }
+
   match kind {
     :counter => :counter(@into_series(parts => parts.value()))
     :gauge => :gauge(@into_series(parts => parts.value()))
@@ -49,8 +57,20 @@ fn Gathered.into_series<T: Owned>(
   take self,
   value_of: fn(Parts) -> T fails Inconsistent,
 ) -> List<Series<T>> fails Inconsistent {
+  claim if succeeds { are_distinct(result) }
+
   var series = List<Series<T>>(), faults = List<Fault>()
-  for (labels, readings) in take @by_labels.into_list() {
+  groups = @by_labels.into_list()
+  spec all = groups
+  prove every i, later in all {
+    every j in 0..i { all[j].0 != later.0 }
+  }
+
+  for at, (labels, readings) in take groups {
+    invariant if faults.is_empty() {
+      series.size == at and every i, one in series { one.labels == all[i].0 }
+    }
+
     {
       parts = Parts.of(readings)
       value = value_of(parts)
@@ -62,4 +82,10 @@ fn Gathered.into_series<T: Owned>(
 
   if not faults.is_empty() { fail Inconsistent { faults } }
   series
+}
+
+spec fn are_distinct<T: Owned>(series: [Series<T>]) -> Bool {
+  every i, later in series {
+    every j in 0..i { series[j].labels != later.labels }
+  }
 }

@@ -13,7 +13,7 @@ pub data Summary { quantiles: List<Quantile>, sum: F64, count: F64 }
 // A problem whose family the caller knows.
 pub data Fault { line: Int, reason: Reason }
 
-pub data Inconsistent { faults: List<Fault> }
+pub data Inconsistent { faults: List<Fault> } where not faults.is_empty()
 
 // The readings of one series, with no duplicates. Its line is the first that mentions it.
 pub type Parts { pub readonly line: Int, pub readonly timestamp_ms: Int?, readings: List<Reading> }
@@ -25,7 +25,8 @@ pub type Parts { pub readonly line: Int, pub readonly timestamp_ms: Int?, readin
 pub fn Parts.of(take readings: List<Reading>) -> Parts fails Inconsistent {
   require not readings.is_empty()
 
-  claim if succeeds { not has_duplicates(old readings) }
+  claim succeeds == (not has_duplicates(old readings) and have_one_timestamp(old readings))
+  claim if succeeds { is_permutation(result.readings, old readings) }
 
   Reading { line, timestamp_ms, .. } = readings[0]
 
@@ -86,6 +87,10 @@ fn Parts.only(self, role: Role) -> Reading fails Inconsistent {
 
 fn fault_at(line: Int, take reason: Reason) -> Inconsistent {
   Inconsistent { faults: [Fault { line, reason }] }
+}
+
+spec fn have_one_timestamp(readings: [Reading]) -> Bool {
+  every reading in readings { reading.timestamp_ms == readings[0].timestamp_ms }
 }
 
 spec fn has_duplicates(readings: [Reading]) -> Bool {
