@@ -62,9 +62,6 @@ fn Gathered.into_series<T: Owned>(
   var series = List<Series<T>>(), faults = List<Fault>()
   groups = @by_labels.into_list()
   spec all = groups
-  prove every i, later in all {
-    every j in 0..i { all[j].0 != later.0 }
-  }
 
   for at, (labels, readings) in take groups {
     invariant if faults.is_empty() {

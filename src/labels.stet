@@ -19,7 +19,6 @@ pub fn Labels.of(take items: List<Label>) -> Labels? {
     if items[i - 1].name == items[i].name { return none }
   }
 
-  prove every i in 1..items.size { items[i - 1].name < items[i].name }
   prove every i in 0..items.size {
     every j in 0..i { items[j].name < items[i].name }
   }
@@ -66,7 +65,6 @@ pub proof fn order_is_ignored(a: List<Label>, b: List<Label>) {
 
   claim Labels.of(a) == Labels.of(b)
 
-  permutation_distinct(a, b, label => label.name)
   if Labels.of(a) is some(first) and Labels.of(b) is some(second) {
     permutation_sorted(first.items, second.items, by_name)
   }
