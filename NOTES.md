@@ -14,3 +14,18 @@
 5. No sample goes missing silently: it's in a family that I'm given, or a problem with a line number says why not.
 6. A broken family never costs me a sound one.
 7. No input crashes or hangs my program.
+
+## Other rules
+- Names are ASCII letters, digits and `_`, and don't start with a digit. A metric's may have `:` too. Prometheus 3's quoted names are refused.
+- A line whose name can't be read is reported, and rejects no family.
+- A label's name can't be repeated in a line, and an unknown escape in its value is refused. In help, an unknown escape is kept as it was written.
+- Label values and help have to be UTF-8. CR LF, a byte order mark, blanks around tokens, a comma after the last label and a missing last newline are all accepted.
+- Values are 64-bit floats, so counts above 2^53 are rounded before they're compared. A number that's too large for one is refused, and so is hexadecimal.
+- Type names, `Inf` and `NaN` can be in any case. `HELP` and `TYPE` have to be in capitals.
+- A TYPE or HELP line may be repeated, but one that disagrees with the first rejects the family. The first valid TYPE decides which suffixes join it, so with none they're untyped families of their own.
+- A family that has a TYPE or HELP line and no samples is returned with no series.
+- A repeated sample is a duplicate even if its value is the same or its timestamp is different. Bounds and quantiles are compared as numbers, so `le="1"` repeats `le="1.0"`.
+- All the lines of a histogram's or a summary's series have the same timestamp, or none.
+- A counter can't be negative, but may be NaN or +Inf. A bucket's or a series' count has to be finite and not negative, but may have a fraction. Sums and quantiles' values can be anything.
+- A histogram's sum and count can't have `le`, nor a summary's `quantile`. In other types those are ordinary labels.
+- Every bad line and every duplicate is reported. A series with no duplicates reports just its first inconsistency, and missing parts aren't reported in a family that has a bad line.

@@ -1,2 +1,70 @@
 # metriclines
-A Stet package that parses monitoring lines, and reassembles them into typed families. SPEC.md describes it.
+A Stet package that parses monitoring lines such as `requests_total{path='/a'} 17`, and reassembles them into typed counters, gauges, histograms and summaries. It reads Prometheus's text format, with the lines in any order. A family that's inconsistent is left out and reported by line, and the others stay usable. It does no input or output.
+
+Add it to your project with `stet add path/to/this/folder acme/metriclines`, and then:
+
+```stet
+import acme/metriclines
+
+fn main() {
+  report = metriclines.parse([
+    `# TYPE latency histogram`,
+    `latency_count{path='/a'} 17`,
+    `latency_bucket{le='+Inf',path='/a'} 17`,
+    `workers 3`,
+    `latency_bucket{path='/a',le='0.1'} 12`,
+    `latency_sum{path='/a'} 2.5`,
+    `workers 4`,
+  ].join("\n"))
+
+  for problem in report.problems { Console.print("{problem}") }
+
+  // This would fail with the family's first problem if it had been rejected.
+  if report.family("latency")?.metrics is some(:histogram(all)) {
+    for series in all {
+      Console.print("{series.labels} took {series.value.sum} s for {series.value.count} requests")
+    }
+  }
+}
+```
+```text
+line 7: workers: this series is a duplicate of line 4
+{path="/a"} took 2.5 s for 17 requests
+```
+
+demo/main.stet handles every type of family. To try it:
+
+    stet build demo/main.stet -o tmp/demo && tmp/demo < demo/sample.txt
+
+## What you get
+`parse` takes text or bytes, and always returns a `Report`.
+
+| Type | What it has |
+|-|-|
+| `Report` | `families`, the sound ones in order of appearance, and `problems`, in order of line. `family(name)` searches both: it returns none if the family is absent, and fails if it was rejected. |
+| `Family` | `name`, an optional `help`, and `metrics`, which is `:counter`, `:gauge`, `:histogram`, `:summary` or `:untyped` with a list of series |
+| `Series<T>` | `labels`, `value` (an `F64`, a `Histogram` or a `Summary`), an optional `timestamp_ms`, and its first `line` |
+| `Labels` | `get(name)`, and `items` in order of name. They can be compared, printed and used as a Map's key. `Labels.of` makes your own. |
+| `Histogram` | `buckets` in rising order, each with a `bound` and a cumulative `count`, and `sum` and `count` |
+| `Summary` | `quantiles` in rising order, each with a `rank` and a `value`, and `sum` and `count` |
+| `Problem` | `line`, the `family` if its name could be read, and a `reason` to match on (see src/problems.stet). A syntax error also has a column, in bytes. It prints as a message. |
+
+## What it accepts
+- A sample is a name, optional labels in braces, a value, and an optional timestamp in milliseconds. A value is a decimal number, `+Inf`, `-Inf` or `NaN`.
+- A label's value is in double or single quotes, and its escapes are `\\`, `\"`, `\'` and `\n`.
+- `# TYPE name type` and `# HELP name text` can stand anywhere, and other comments are skipped. A family with no TYPE is untyped.
+- Each series of a histogram `x` needs `x_sum`, `x_count`, and `x_bucket` lines with an `le` label, one of which is `+Inf`.
+- Each series of a summary `x` needs `x_sum` and `x_count`, and may have `x` lines with a `quantile` label from 0 to 1.
+- No other suffix joins a family. Beside a gauge `x`, `x_count` is a family of its own.
+
+NOTES.md has the finer rules. There's no limit on size, and the whole text is held in memory: a million lines take about a second and 100 to 400 MB, so limit what you read from a service that you don't trust.
+
+## What's proved, and what's tested
+Proved, for all inputs:
+- `parse` always ends, and never panics, given enough memory.
+- The same labels in any order make equal `Labels`, with none lost, and no two series of a family have equal `Labels`.
+- Of the samples that are gathered for a series, two for the same part (its value, sum or count, or one bound or quantile) always get it refused.
+- Every `Histogram` has bounds that rise to +Inf, and counts that never fall and end at its total.
+- Given the declared types, a name ending in `_bucket`, `_sum` or `_count` leads to the family before that suffix only if that family's type allows it. Then it always does, unless another declared family could own the line too.
+
+The rest is only tested: reading the lines, collecting the declarations, gathering each sample into its series, locating the problems, and keeping exactly the sound families with all of their samples. Besides examples, the tests compare 2,000 shuffled and damaged texts with a slow model.
