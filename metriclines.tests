@@ -133,3 +133,73 @@ test "looking a family up tells a rejected one from an absent one" {
   expect report.family("a")?.name == "a" and report.family("c") is none
   expect report.family("b") fails Problem { line: 3, .. }
 }
+
+test "a sample is kept whatever its value, and so is its duplicate noticed" {
+  kind = each("counter", "gauge", "untyped")
+  (written, value) = each(("NaN", F64.nan()), ("+Inf", F64.infinity()), ("0", 0.0))
+  text = "# TYPE a {kind}\na {written}\n"
+  family = try parse(text).families.first()
+  expect family.metrics is :counter([one]) | :gauge([one]) | :untyped([one])
+    and "{one.value}" == "{value}"
+
+  expect problems_in(text + "a {each(written, "1")}")
+    == ["line 3: a: this series is a duplicate of line 2"]
+}
+
+test "a quantile that isn't finite is kept, after the rest of its series" {
+  report = parse("""
+    # TYPE a summary
+    a_sum NaN
+    a_count 0
+    a\{quantile="0.1"} -Inf
+    a\{quantile="0.5"} NaN
+    a\{quantile="0.9"} +Inf
+    """)
+  :summary([one]) = (try report.families.first()).metrics else panic("not one summary")
+  expect one.value.quantiles.map(quantile => "{quantile.rank} {quantile.value}")
+    == ["0.1 -Infinity", "0.5 NaN", "0.9 Infinity"]
+}
+
+test "a bad line hides its family's missing parts, but none of its other problems" {
+  text = """
+    # TYPE a summary
+    a_sum\{x="missing"} 1
+    a_count\{x="missing"} many
+    a_sum\{x="twice"} 1
+    a_sum\{x="twice"} 2
+    a_sum\{x="mixed"} 1 1000
+    a_count\{x="mixed"} 1 2000
+    """
+  expect parse(text).problems.map(problem => (problem.line, problem.reason)) == [
+    (3, :malformed(SyntaxError { column: 22, mistake: :bad_value })),
+    (5, :duplicate(4)),
+    (7, :mixed_timestamps(6)),
+  ]
+}
+
+test "problems are in order of line, whenever they were found" {
+  expect parse("a 1\nb 1\nb 2\na 2\nc ?").problems.map(problem => problem.line) == [3, 4, 5]
+}
+
+test "the first valid TYPE decides which suffixes join" {
+  expect names_in("# TYPE a gauge\n# TYPE a summary\na_count 1") == ["a_count"]
+  expect names_in("# TYPE a summary\n# TYPE a gauge\na_count 1").is_empty()
+  expect names_in("# TYPE a meter\n# TYPE a summary\na_count 1").is_empty()
+  expect names_in("# TYPE a summary x\na_count 1") == ["a_count"]
+}
+
+test "an indented TYPE line declares its family" {
+  text = "# TYPE a summary\na_sum 1\na_count 2"
+  expect parse(each(" ", "\t", " \t ") + text) == parse(text) and names_in(text) == ["a"]
+}
+
+test "a sample that its family's type doesn't allow is reported with the reason" {
+  (kind, sample, message) = each(
+    ("histogram", "a_bucket 1", "this sample needs the label le"),
+    ("summary", "a_sum\{quantile='1'} 1", "a sum or a count can't have the label quantile"),
+    ("summary", "a\{quantile='2'} 1", "quantile has to be a number from 0 to 1"),
+    ("summary", "a_count NaN", "a count has to be finite, and can't be negative"),
+  )
+
+  expect problems_in("# TYPE a {kind}\n{sample}") == ["line 2: a: {message}"]
+}
