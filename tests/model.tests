@@ -1,220 +1,224 @@
-// Compares the package with a slow model, on texts that are made sound and then damaged. The model
-// reads the rows that a text was printed from, and calls none of the package's code.
+// Compares the package with a slow model. The model reads what each line of a text was meant to
+// say, and calls none of the package's code.
 
-import metriclines { Family, Series }
+import metriclines { Family, Problem, Reason, Series, SyntaxError }
 import random
+import ./texts { Line, Row, Tag, draw_lines, print_lines }
 
-// A sample. Its tags are its labels other than le and quantile, in order, each as name="value".
-data Row {
-  name: Text,
-  tags: List<Text>,
-  level: F64? = none,
+// A sample that's valid in itself. Its tags leave out the one that gives its level.
+data Entry {
+  line: Int,
+  family: Text,
+  tags: List<Tag>,
+  part: Part,
+  level: F64?,
   value: F64,
   timestamp_ms: Int?,
-  is_garbled: Bool = false,
 }
 
-data World { types: Map<Text, Text>, rows: List<Row> }
+type Part = value | bucket | quantile | sum | count
 
-const kinds: List<Text> = ["counter", "gauge", "untyped", "histogram", "summary"]
-const tag_sets: List<List<Text>> = [[], [`x="1"`], [`x="1"`, `y="2"`], [`x="2"`, `y="1"`]]
-const infinity = F64.infinity()
+// Every bound and quantile that a text may have, other than those that aren't numbers.
+const levels: Map<Text, F64> = Map.of_pairs([
+  ("-1", -1.0),
+  ("0", 0.0),
+  ("0.5", 0.5),
+  ("0.9", 0.9),
+  ("1", 1.0),
+  ("2", 2.0),
+  ("10", 10.0),
+  ("+Inf", F64.infinity()),
+])
 
-fn draw_world(edit rng: random.Rng) -> World {
-  var world = World { types: Map(), rows: [] }
-  for name in ["a", "b", "a_count", "b_bucket"] {
-    if rng.below(3) == 0 { continue }
-    kind = kinds[rng.below(kinds.size)]
-    if kind != "untyped" or rng.below(2) == 0 { world.types[name] = kind }
-    for tags in tag_sets {
-      if rng.below(2) == 0 { world.rows.append(sound_series(name, kind, tags, edit rng)) }
-    }
+fn declared_kind(lines: [Line], family: Str) -> Text? {
+  for line in lines {
+    if line is :kind(name, kind) and name == family { return kind }
   }
 
-  for _ in 0..rng.below(3) { damage(edit world.rows, edit rng) }
-  world
+  none
 }
 
-fn sound_series(name: Str, kind: Str, tags: [Text], edit rng: random.Rng) -> List<Row> {
-  timestamp_ms = if rng.below(2) == 0 { none } else { some(rng.below(3)) }
-  row = Row { name, tags, value: F64(rng.below(4)), timestamp_ms }
-  if kind != "histogram" and kind != "summary" { return [row] }
-
-  var rows = List<Row>(), count = 0.0
-  for level in if kind == "histogram" {
-    [-1.0, 2.0, 10.0, infinity]
-  } else {
-    [0.0, 0.5, 0.9, 1.0]
-  } {
-    if level != infinity and rng.below(3) == 0 { continue }
-    count += F64(rng.below(3))
-    rows.push(Row {
-      ..row,
-      name: if kind == "histogram" { "{name}_bucket" } else { "{name}" },
-      level,
-      value: count,
-    })
-  }
-
-  rows + [Row { ..row, name: "{name}_sum" }, Row { ..row, name: "{name}_count", value: count }]
-}
-
-fn damage(edit rows: List<Row>, edit rng: random.Rng) {
-  if rows.is_empty() { return }
-  at = rng.below(rows.size)
-  match rng.below(7) {
-    0 => _ = rows.remove(at)
-    1 => rows.push(copy rows[at])
-    2 => rows[at].tags = tag_sets[rng.below(tag_sets.size)]
-    3 => rows[at].timestamp_ms = 1
-    4 => rows[at].is_garbled = true
-    else => rows[at].value = F64(rng.below(8) - 1)
-  }
-}
-
-// Prints the lines, and each one's labels, in a random order.
-fn print_world(world: World, edit rng: random.Rng) -> Text {
-  var lines = world.types.map((name, kind) => "# TYPE {name} {kind}")
-  for row in world.rows {
-    var labels = copy row.tags
-    if row.level is some(level) {
-      labels.push(
-        if row.name.ends_with("_bucket") and is_bucket(world, row) {
-          "le='{level}'"
-        } else {
-          "quantile='{level}'"
-        }
-      )
-    }
-
-    rng.shuffle(edit labels)
-    timestamp = if row.timestamp_ms is some(ms) { " {ms}" } else { "" }
-    lines.push(
-      "{row.name}\{{labels.join(",")}} {row.value}{if row.is_garbled { "?" } else { "" }}{timestamp}"
-    )
-  }
-
-  rng.shuffle(edit lines)
-  lines.join("\n")
-}
-
-fn is_bucket(world: World, row: Row) -> Bool {
-  world.types.any((name, kind) => kind == "histogram" and row.name == "{name}_bucket")
-}
-
-// The model.
-
-fn sample_names(family: Str, kind: Str) -> List<Text> {
+fn parts_of(family: Str, kind: Str) -> List<(Text, Part)> {
+  totals: List<(Text, Part)> = [("{family}_sum", :sum), ("{family}_count", :count)]
   match kind {
-    "histogram" => ["{family}_bucket", "{family}_sum", "{family}_count"]
-    "summary" => ["{family}", "{family}_sum", "{family}_count"]
-    else => ["{family}"]
+    "histogram" => totals + [("{family}_bucket", Part.bucket)]
+    "summary" => totals + [("{family}", Part.quantile)]
+    else => [("{family}", Part.value)]
   }
 }
 
-fn owners(world: World, row: Row) -> List<Text> {
-  declared = world.types.filter((name, kind) => sample_names(name, kind).has(row.name)).keys()
-  if declared.is_empty() { [row.name] } else { declared }
+// The families that a line is about. Only a sample's name can lead to two.
+fn owners(lines: [Line], line: Line) -> List<Text> {
+  match line {
+    :kind(name, _) => [name]
+    :sample(row) => {
+      var found = Set<Text>()
+      for other in lines {
+        if other is :kind(family, _) and declared_kind(lines, family) is some(kind) {
+          if parts_of(family, kind).any(part => part.0 == row.name) { found.add(family) }
+        }
+      }
+
+      if found.is_empty() { [row.name] } else { found.keys().sorted() }
+    }
+  }
 }
 
-fn is_sound(world: World, family: Str, kind: Str, rows: [Row]) -> Bool {
-  rows.all(row => {
-    series = rows.filter(other => other.tags == row.tags)
-    is_count = row.name != family and row.name != "{family}_sum"
-    not row.is_garbled
-      and owners(world, row).size == 1
-      and sample_names(family, kind).has(row.name)
-      and (row.level is not none)
-        == (is_bucket(world, row) or (kind == "summary" and row.name == family))
-      and series.count(other => other.name == row.name and other.level == row.level) == 1
-      and series.all(other => other.timestamp_ms == row.timestamp_ms)
-      and (row.value >= 0.0 or not (is_count or kind == "counter"))
-      and (kind != "histogram" and kind != "summary" or has_totals(family, series))
-      and (kind != "histogram" or is_cumulative(family, series))
-  })
+fn entry_of(row: Row, line: Int, family: Str, kind: Str) -> Entry fails Reason {
+  (_, part) = parts_of(family, kind).first_where(one => one.0 == row.name) else fail :needs_suffix
+  if row.is_garbled {
+    fail :malformed(SyntaxError { column: 0, mistake: :bad_value })
+  }
+
+  label = if kind == "histogram" { "le" } else if kind == "summary" { "quantile" } else { "" }
+  written = row.tags.first_where(tag => tag.name == label)
+  level = if written is some(tag) { levels.get(tag.value) } else { none }
+  if part is :bucket | :quantile and written is none { fail :missing_label(label) }
+  if part is :sum | :count and written is not none { fail :misplaced_label(label) }
+  if part == :bucket and level is none { fail :bad_bound }
+  if part == :quantile and not (level is some(rank) and 0.0 <= rank <= 1.0) { fail :bad_quantile }
+  if part is :bucket | :count and not (0.0 <= row.value < F64.infinity()) { fail :bad_count }
+  if kind == "counter" and row.value < 0.0 { fail :negative_counter }
+
+  tags = row.tags.filter(tag => tag.name != label).sorted_by(tag => tag.name[..])
+  Entry { line, family, tags, part, level, value: row.value, timestamp_ms: row.timestamp_ms }
 }
 
-fn has_totals(family: Str, series: [Row]) -> Bool {
-  series.any(row => row.name == "{family}_sum") and series.any(row => row.name == "{family}_count")
-}
+// Returns the samples that are valid in themselves, and a problem for each bad line.
+fn read_lines(lines: [Line]) -> (List<Entry>, List<Problem>) {
+  var entries = List<Entry>(), problems = List<Problem>()
+  for index, said in lines {
+    line = index + 1
+    families = owners(lines, said)
+    for family in families {
+      {
+        if families.first_where(other => other != family) is some(other) {
+          fail Reason.contested_name(other)
+        }
 
-fn is_cumulative(family: Str, series: [Row]) -> Bool {
-  never_falls = series.all(a => series.all(b => {
-    not (a.level is some(low) and b.level is some(high) and low < high and a.value > b.value)
-  }))
-
-  never_falls
-    and series.any(
-      last => last.level == infinity
-        and series.any(total => total.name == "{family}_count" and total.value == last.value)
-    )
-}
-
-// Returns a description of each sound family, and the names of the others.
-fn expected(world: World) -> (Map<Text, List<Text>>, Set<Text>) {
-  var sound = Map<Text, List<Text>>(), rejected = Set<Text>()
-  for family in world.types.keys() + world.rows.flat_map(row => owners(world, row)) {
-    kind = world.types.get(family) else "untyped"
-    rows = world.rows.filter(row => owners(world, row).has(family))
-    if is_sound(world, family, kind, rows) {
-      sound[family] = describe(kind, rows)
-    } else {
-      rejected.add(family)
+        kind = declared_kind(lines, family) else "untyped"
+        if said is :sample(row) { entries.push(entry_of(row, line, family, kind)) }
+      } catch reason {
+        problems.push(Problem { line, family, reason })
+      }
     }
   }
 
-  (sound, rejected)
+  (entries, problems)
 }
 
-fn describe(kind: Str, rows: [Row]) -> List<Text> {
-  ["{kind}"]
-    + rows
-      .map(row => "{row.name} {row.tags} {[row.level]} {row.value} {[row.timestamp_ms]}")
-      .sorted()
-}
+// Returns each duplicate in a series, or else its first inconsistency.
+fn faults_in(series: [Entry], kind: Str) -> List<(Int, Reason)> {
+  duplicates = series.filter_map(entry => {
+    first = try series.first_where(other => other.part == entry.part and other.level == entry.level)
+    if first.line == entry.line { none } else { some((entry.line, Reason.duplicate(first.line))) }
+  })
 
-// Turns what the package made back into rows.
-fn describe_family(family: Family) -> List<Text> {
-  name = family.name
-  match family.metrics {
-    :counter(all) => describe("counter", all.map(one => row_of(name, one, one.value)))
-    :gauge(all) => describe("gauge", all.map(one => row_of(name, one, one.value)))
-    :untyped(all) => describe("untyped", all.map(one => row_of(name, one, one.value)))
-    :histogram(all) => describe("histogram", all.flat_map(one => {
-      one.value.buckets.map(bucket => row_of("{name}_bucket", one, bucket.count, bucket.bound))
-        + [row_of("{name}_sum", one, one.value.sum), row_of("{name}_count", one, one.value.count)]
-    }))
-    :summary(all) => describe("summary", all.flat_map(one => {
-      one.value.quantiles.map(quantile => row_of(name, one, quantile.value, quantile.rank))
-        + [row_of("{name}_sum", one, one.value.sum), row_of("{name}_count", one, one.value.count)]
-    }))
+  if not duplicates.is_empty() { return duplicates }
+  start = series[0].line
+  if series.first_where(entry => entry.timestamp_ms != series[0].timestamp_ms) is some(stray) {
+    return [(stray.line, :mixed_timestamps(start))]
   }
+
+  if kind != "histogram" and kind != "summary" { return [] }
+  if not series.any(entry => entry.part == :sum) { return [(start, :missing(:sum))] }
+  count = series.first_where(entry => entry.part == :count) else return [(start, :missing(:count))]
+  if kind == "summary" { return [] }
+
+  buckets = series.filter(entry => entry.part == :bucket).sorted_by(entry => entry.level else 0.0)
+  for i in 1..buckets.size {
+    if buckets[i].value < buckets[i - 1].value {
+      return [(buckets[i].line, :falling_count(buckets[i - 1].line))]
+    }
+  }
+
+  last = buckets.first_where(entry => entry.level == F64.infinity())
+    else return [(start, :missing(:bucket))]
+  if last.value == count.value { [] } else { [(count.line, :wrong_total(last.line))] }
 }
 
-fn row_of<T: Owned>(name: Str, series: Series<T>, value: F64, level: F64? = none) -> Row {
-  tags = series.labels.items.map(label => "{label.name}=\"{label.value}\"")
-  Row { name, tags, level, value, timestamp_ms: series.timestamp_ms }
+// Returns a description of each sound family, and the problems.
+fn expected(lines: [Line]) -> (List<Text>, List<Problem>) {
+  (entries, bad_lines) = read_lines(lines)
+  var sound = List<Text>(), problems = copy bad_lines
+  for family in Set.of(lines.flat_map(line => owners(lines, line))) {
+    kind = declared_kind(lines, family) else "untyped"
+    all = entries.filter(entry => entry.family == family).group_by(entry => entry.tags).values()
+    for (line, reason) in all.flat_map(series => faults_in(series, kind)) {
+      is_excused = reason is :missing(_) and bad_lines.any(problem => problem.family == family)
+      if not is_excused { problems.push(Problem { line, family, reason }) }
+    }
+
+    if not problems.any(problem => problem.family == family) {
+      sound.push("{family} {kind} {all.map(series => describe_entries(series))}")
+    }
+  }
+
+  (sound, problems.sorted_by(problem => (problem.line, problem.family else "")))
 }
 
-test "the families that are kept and rejected are the model's, in any order of lines and labels" {
+// Numbers are compared as text, so that NaN equals itself.
+fn describe_entries(series: [Entry]) -> Text {
+  Entry { line, tags, timestamp_ms, .. } = series[0]
+  numbers = series
+    .sorted_by(entry => (Int(entry.part), entry.level else 0.0))
+    .map(entry => if entry.level is some(level) {
+      "{level}: {entry.value}"
+    } else {
+      "{entry.value}"
+    })
+
+  "{line} {tags} {[timestamp_ms]} {numbers}"
+}
+
+// Describes what the package made, in the same words.
+fn describe_family(family: Family) -> Text {
+  (kind, series) = match family.metrics {
+    :counter(all) => ("counter", all.map(one => describe_series(one, ["{one.value}"])))
+    :gauge(all) => ("gauge", all.map(one => describe_series(one, ["{one.value}"])))
+    :untyped(all) => ("untyped", all.map(one => describe_series(one, ["{one.value}"])))
+    :histogram(all) => (
+      "histogram",
+      all.map(one => {
+        buckets = one.value.buckets.map(bucket => "{bucket.bound}: {bucket.count}")
+        describe_series(one, buckets + ["{one.value.sum}", "{one.value.count}"])
+      }),
+    )
+    :summary(all) => (
+      "summary",
+      all.map(one => {
+        quantiles = one.value.quantiles.map(quantile => "{quantile.rank}: {quantile.value}")
+        describe_series(one, quantiles + ["{one.value.sum}", "{one.value.count}"])
+      }),
+    )
+  }
+
+  "{family.name} {kind} {series}"
+}
+
+fn describe_series<T: Owned>(series: Series<T>, numbers: [Text]) -> Text {
+  tags = series.labels.items.map(label => Tag { name: label.name, value: label.value })
+  "{series.line} {tags} {[series.timestamp_ms]} {numbers}"
+}
+
+// The model never sees the printed text, so columns are left to src/lines.tests.
+fn without_column(problem: Problem) -> Problem {
+  :malformed(error) = problem.reason else return problem
+  Problem { ..problem, reason: :malformed(SyntaxError { ..error, column: 0 }) }
+}
+
+test "the families and the problems are the model's, in any order of lines and labels" {
   var rng = random.new(1), histograms = 0, rejections = 0
   for _ in 0..2000 {
-    world = draw_world(edit rng)
-    text = print_world(world, edit rng)
+    lines = draw_lines(edit rng)
+    text = print_lines(lines, edit rng)
     report = metriclines.parse(text)
-    (sound, rejected) = expected(world)
-    expect (text, Map.of(report.families, family => (family.name, describe_family(family))))
-      == (text, sound)
-    expect report.families.size == sound.size
-    expect (text, Set.of(report.problems.filter_map(problem => problem.family))) == (text, rejected)
-
-    // Each problem points at a line of its family, or of the one that contests it.
-    for problem in report.problems {
-      expect text.lines()[problem.line - 1].starts_with(try problem.family)
-    }
+    (sound, problems) = expected(lines)
+    expect (text, report.families.map(describe_family)) == (text, sound)
+    expect (text, report.problems.map(without_column)) == (text, problems)
 
     histograms += report.families.count(family => family.metrics is :histogram([_, ..]))
-    rejections += rejected.size
+    rejections += Set.of(problems.filter_map(problem => problem.family)).size
   }
 
   // Otherwise the texts would be too easy, or too broken, to show much.
