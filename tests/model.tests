@@ -1,7 +1,7 @@
 // Compares the package with a slow model. The model reads what each line of a text was meant to
 // say, and calls none of the package's code.
 
-import metriclines { Family, Problem, Reason, Series, SyntaxError }
+import metriclines { Family, Mistake, Problem, Reason, Series, SyntaxError }
 import random
 import ./texts { Line, Row, Tag, draw_lines, print_lines }
 
@@ -20,22 +20,42 @@ type Part = value | bucket | quantile | sum | count
 
 // Every bound and quantile that a text may have, other than those that aren't numbers.
 const levels: Map<Text, F64> = Map.of_pairs([
+  ("-Inf", -F64.infinity()),
   ("-1", -1.0),
+  ("-0", -0.0),
   ("0", 0.0),
   ("0.5", 0.5),
   ("0.9", 0.9),
   ("1", 1.0),
+  ("1.0", 1.0),
   ("2", 2.0),
+  ("2e0", 2.0),
   ("10", 10.0),
   ("+Inf", F64.infinity()),
+  ("inf", F64.infinity()),
 ])
 
-fn declared_kind(lines: [Line], family: Str) -> Text? {
-  for line in lines {
-    if line is :kind(name, kind) and name == family { return kind }
+// A family's first declaration of one sort.
+data Declared { value: Text, line: Int }
+
+fn declared_kind(lines: [Line], family: Str) -> Declared? {
+  for index, line in lines {
+    if line is :kind(name, value) and name == family { return Declared { value, line: index + 1 } }
   }
 
   none
+}
+
+fn declared_help(lines: [Line], family: Str) -> Declared? {
+  for index, line in lines {
+    if line is :help(name, value) and name == family { return Declared { value, line: index + 1 } }
+  }
+
+  none
+}
+
+fn kind_of(lines: [Line], family: Str) -> Text {
+  declared_kind(lines, family)?.value else "untyped"
 }
 
 fn parts_of(family: Str, kind: Str) -> List<(Text, Part)> {
@@ -50,12 +70,14 @@ fn parts_of(family: Str, kind: Str) -> List<(Text, Part)> {
 // The families that a line is about. Only a sample's name can lead to two.
 fn owners(lines: [Line], line: Line) -> List<Text> {
   match line {
-    :kind(name, _) => [name]
+    :nameless(_) | :ignored(_) => []
+    :kind(name, _) | :help(name, _) | :unknown_kind(name) => [name]
     :sample(row) => {
       var found = Set<Text>()
       for other in lines {
-        if other is :kind(family, _) and declared_kind(lines, family) is some(kind) {
-          if parts_of(family, kind).any(part => part.0 == row.name) { found.add(family) }
+        if other is :kind(family, _) {
+          parts = parts_of(family, kind_of(lines, family))
+          if parts.any(part => part.0 == row.name) { found.add(family) }
         }
       }
 
@@ -66,9 +88,7 @@ fn owners(lines: [Line], line: Line) -> List<Text> {
 
 fn entry_of(row: Row, line: Int, family: Str, kind: Str) -> Entry fails Reason {
   (_, part) = parts_of(family, kind).first_where(one => one.0 == row.name) else fail :needs_suffix
-  if row.is_garbled {
-    fail :malformed(SyntaxError { column: 0, mistake: :bad_value })
-  }
+  if row.is_garbled { fail malformed(:bad_value) }
 
   label = if kind == "histogram" { "le" } else if kind == "summary" { "quantile" } else { "" }
   written = row.tags.first_where(tag => tag.name == label)
@@ -89,6 +109,10 @@ fn read_lines(lines: [Line]) -> (List<Entry>, List<Problem>) {
   var entries = List<Entry>(), problems = List<Problem>()
   for index, said in lines {
     line = index + 1
+    if said is :nameless(_) {
+      problems.push(Problem { line, family: none, reason: malformed(:bad_metric_name) })
+    }
+
     families = owners(lines, said)
     for family in families {
       {
@@ -96,8 +120,17 @@ fn read_lines(lines: [Line]) -> (List<Entry>, List<Problem>) {
           fail Reason.contested_name(other)
         }
 
-        kind = declared_kind(lines, family) else "untyped"
-        if said is :sample(row) { entries.push(entry_of(row, line, family, kind)) }
+        match said {
+          :sample(row) => entries.push(entry_of(row, line, family, kind_of(lines, family)))
+          :kind(_, kind) => if declared_kind(lines, family) is some(first) and first.value != kind {
+            fail Reason.conflicting_type(first.line)
+          }
+          :help(_, text) => if declared_help(lines, family) is some(first) and first.value != text {
+            fail Reason.conflicting_help(first.line)
+          }
+          :unknown_kind(_) => fail malformed(:unknown_kind)
+          :nameless(_) | :ignored(_) => {}
+        }
       } catch reason {
         problems.push(Problem { line, family, reason })
       }
@@ -142,7 +175,7 @@ fn expected(lines: [Line]) -> (List<Text>, List<Problem>) {
   (entries, bad_lines) = read_lines(lines)
   var sound = List<Text>(), problems = copy bad_lines
   for family in Set.of(lines.flat_map(line => owners(lines, line))) {
-    kind = declared_kind(lines, family) else "untyped"
+    kind = kind_of(lines, family)
     all = entries.filter(entry => entry.family == family).group_by(entry => entry.tags).values()
     for (line, reason) in all.flat_map(series => faults_in(series, kind)) {
       is_excused = reason is :missing(_) and bad_lines.any(problem => problem.family == family)
@@ -150,7 +183,8 @@ fn expected(lines: [Line]) -> (List<Text>, List<Problem>) {
     }
 
     if not problems.any(problem => problem.family == family) {
-      sound.push("{family} {kind} {all.map(series => describe_entries(series))}")
+      help = declared_help(lines, family)?.value
+      sound.push("{family} {kind} {[help]} {all.map(series => describe_entries(series))}")
     }
   }
 
@@ -193,7 +227,7 @@ fn describe_family(family: Family) -> Text {
     )
   }
 
-  "{family.name} {kind} {series}"
+  "{family.name} {kind} {[family.help]} {series}"
 }
 
 fn describe_series<T: Owned>(series: Series<T>, numbers: [Text]) -> Text {
@@ -202,13 +236,17 @@ fn describe_series<T: Owned>(series: Series<T>, numbers: [Text]) -> Text {
 }
 
 // The model never sees the printed text, so columns are left to src/lines.tests.
+fn malformed(mistake: Mistake) -> Reason { :malformed(SyntaxError { column: 0, mistake }) }
+
 fn without_column(problem: Problem) -> Problem {
   :malformed(error) = problem.reason else return problem
-  Problem { ..problem, reason: :malformed(SyntaxError { ..error, column: 0 }) }
+  Problem { ..problem, reason: malformed(error.mistake) }
 }
 
+fn without_digits(text: Str) -> Text { text.split_in(ascii_set("0123456789")).list().join("") }
+
 test "the families and the problems are the model's, in any order of lines and labels" {
-  var rng = random.new(1), histograms = 0, rejections = 0
+  var rng = random.new(1), histograms = 0, rejections = 0, messages = Map<Text, Int>()
   for _ in 0..2000 {
     lines = draw_lines(edit rng)
     text = print_lines(lines, edit rng)
@@ -219,8 +257,11 @@ test "the families and the problems are the model's, in any order of lines and l
 
     histograms += report.families.count(family => family.metrics is :histogram([_, ..]))
     rejections += Set.of(problems.filter_map(problem => problem.family)).size
+    for problem in problems { messages.increment(without_digits("{problem.reason}")) }
   }
 
-  // Otherwise the texts would be too easy, or too broken, to show much.
+  // Otherwise the texts would be too easy, or too broken, to show much. Each message that
+  // they can lead to has to come up.
   expect histograms > 300 and rejections > 300
+  expect messages.size == 26 and messages.all((_, times) => times >= 10)
 }
