@@ -3,6 +3,7 @@
 import ./families { Family, Gathered }
 import ./kinds { Kind, Role, owner_of }
 import ./lines { Sample, is_comment, parse_line }
+import ./meaning { first_kind }
 import ./problems { Problem, Reason }
 import ./readings { interpret }
 
@@ -27,8 +28,12 @@ pub fn assemble(lines: [[u8]]) -> (List<Family>, List<Problem>) {
 
 // This is a pass of its own, so that a sample can come before its TYPE line.
 fn declared_kinds(lines: [[u8]]) -> Map<Text, Kind> {
+  claim every name: Str { result.get(name) == first_kind(lines, name) }
+
   var kinds = Map<Text, Kind>()
-  for line in lines {
+  for at, line in lines {
+    invariant every name: Str { kinds.get(name) == first_kind(lines[..at], name) }
+
     if is_comment(line) and parse_line(line) is :kind(name, kind) and not kinds.has(name) {
       kinds[name] = kind
     }

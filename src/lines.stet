@@ -42,6 +42,9 @@ const single_quoted_stops = ascii_set(`'\`)
 
 // Reads a line that has no line ending.
 pub fn parse_line(line: [u8]) -> Line {
+  // So the search for TYPE lines can skip the others unread.
+  claim if result is :kind(_, _) { is_comment(line) }
+
   var cursor = Cursor { line, at: 0 }
   cursor.skip_blanks()
   if cursor.peek() is none { return :ignored }
