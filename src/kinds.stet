@@ -11,7 +11,7 @@ pub type Owner =
   | contested(base: Str)  // The name is declared itself, and is also base with a suffix.
   | needs_suffix  // The name is a histogram's, and all of a histogram's samples have a suffix.
 
-table allows(kind: Kind, role: Role) -> Bool {
+pub table allows(kind: Kind, role: Role) -> Bool {
   :histogram                     | :bucket or :sum or :count   => true
   :summary                       | :quantile or :sum or :count => true
   :counter or :gauge or :untyped | :value                      => true
@@ -45,6 +45,8 @@ pub fn owner_of(name: Str, declared: Map<Text, Kind>) -> Owner {
         }
     }
   }
+
+  claim if result is :family(base, role) { allows(declared.get(base) else :untyped, role) }
 
   kind = declared.get(name)
   if suffixed_owner(name, declared) is some((base, role)) {

@@ -1,7 +1,7 @@
 // Works out what a sample means in its family: which series it's in, and which part of that series.
 
-import ./kinds { Kind, Role }
-import ./labels { Labels }
+import ./kinds { Kind, Role, allows }
+import ./labels { Label, Labels }
 import ./lines { Sample, parse_number }
 import ./problems { Reason }
 
@@ -13,6 +13,28 @@ pub data Reading { line: Int, role: Role, level: Level, value: F64, timestamp_ms
 // Returns the labels of the sample's series, which leave out a bucket's le or a summary's quantile.
 pub fn interpret(take sample: Sample, line: Int, kind: Kind, role: Role) -> (Labels, Reading)
     fails Reason {
+  spec written = old sample
+
+  proved require allows(kind, role)
+
+  claim succeeds == (has_valid_level(written, kind, role) and has_valid_value(written, kind, role))
+
+  // The series has all of the sample's other labels, and no more.
+  claim if succeeds {
+    every label: Label {
+      result.0.items.has(label) == (written.labels.items.has(label) and not is_level(label, kind))
+    }
+  }
+
+  claim if succeeds {
+    result.1.line == line
+      and result.1.role == role
+      and result.1.level
+        == if role is :bucket | :quantile { level_of(written, kind) } else { some(0.0) }
+      and identical(result.1.value, written.value)
+      and result.1.timestamp_ms == written.timestamp_ms
+  }
+
   var labels = take sample.labels
   level = take_level(edit labels, kind, role)
   check_value(sample.value, kind, role)
@@ -49,5 +71,31 @@ fn check_value(value: F64, kind: Kind, role: Role) fails Reason {
     // NaN passes, since that's how a service says that it couldn't read a counter.
     :value => if kind == :counter and value < 0.0 { fail :negative_counter }
     :quantile | :sum => {}
+  }
+}
+
+// The rules for one sample, written apart from the code that they check.
+spec fn is_level(label: Label, kind: Kind) -> Bool {
+  (kind == :histogram and label.name == "le") or (kind == :summary and label.name == "quantile")
+}
+
+spec fn level_of(sample: Sample, kind: Kind) -> F64? {
+  label = try sample.labels.items.first_where(label => is_level(label, kind))
+  parse_number(label.value)
+}
+
+spec fn has_valid_level(sample: Sample, kind: Kind, role: Role) -> Bool {
+  match role {
+    :bucket => level_of(sample, kind) is some(bound) and not bound.is_nan()
+    :quantile => level_of(sample, kind) is some(rank) and 0.0 <= rank <= 1.0
+    :value | :sum | :count => not sample.labels.items.any(label => is_level(label, kind))
+  }
+}
+
+spec fn has_valid_value(sample: Sample, kind: Kind, role: Role) -> Bool {
+  match role {
+    :bucket | :count => 0.0 <= sample.value < F64.infinity()
+    :value => kind != :counter or sample.value >= 0.0 or sample.value.is_nan()
+    :quantile | :sum => true
   }
 }
