@@ -27,6 +27,11 @@ pub fn Parts.of(take readings: List<Reading>) -> Parts fails Inconsistent {
 
   claim succeeds == (not has_duplicates(old readings) and have_one_timestamp(old readings))
   claim if succeeds { is_permutation(result.readings, old readings) }
+  claim if succeeds {
+    result.line == (old readings)[0].line and result.timestamp_ms == (old readings)[0].timestamp_ms
+  }
+
+  claim if fails error { explains(error.faults, old readings) }
 
   Reading { line, timestamp_ms, .. } = readings[0]
 
@@ -34,6 +39,8 @@ pub fn Parts.of(take readings: List<Reading>) -> Parts fails Inconsistent {
   stray = readings.first_where(reading => reading.timestamp_ms != timestamp_ms)
   readings.sort_with(precedes)
   faults = duplicates(readings)
+  proof repeats_are_found(faults, readings, old readings)
+  proof duplicates_are_adjacent(readings, old readings)
   if not faults.is_empty() { fail Inconsistent { faults } }
   if stray is some(reading) { fail fault_at(reading.line, :mixed_timestamps(line)) }
   Parts { line, timestamp_ms, readings }
@@ -42,6 +49,10 @@ pub fn Parts.of(take readings: List<Reading>) -> Parts fails Inconsistent {
 // Reports each reading that repeats an earlier one. The sort has put those next to each other.
 fn duplicates(sorted: [Reading]) -> List<Fault> {
   claim result.is_empty() == every i in 1..sorted.size { precedes(sorted[i - 1], sorted[i]) }
+  claim are_located(result, sorted)
+  claim every i in 1..sorted.size {
+    precedes(sorted[i - 1], sorted[i]) or has_duplicate_at(result, sorted[i].line)
+  }
 
   var faults = List<Fault>(), first = 0
   for i in 1..sorted.size {
@@ -96,5 +107,74 @@ spec fn have_one_timestamp(readings: [Reading]) -> Bool {
 spec fn has_duplicates(readings: [Reading]) -> Bool {
   any i, a in readings {
     any j in 0..i { readings[j].role == a.role and readings[j].level == a.level }
+  }
+}
+
+// What's reported for a series that's refused.
+pub spec fn explains(faults: [Fault], readings: [Reading]) -> Bool {
+  are_located(faults, readings) and reports_duplicates(faults, readings)
+}
+
+pub spec fn are_located(faults: [Fault], readings: [Reading]) -> Bool {
+  every fault in faults {
+    any reading in readings { reading.line == fault.line }
+  }
+}
+
+// Each reading that repeats an earlier one is reported on its own line.
+pub spec fn reports_duplicates(faults: [Fault], readings: [Reading]) -> Bool {
+  opaque
+
+  if are_in_line_order(readings) {
+    every later in readings {
+      every earlier in readings {
+        if repeats(later, earlier) { has_duplicate_at(faults, later.line) }
+      }
+    }
+  }
+}
+
+pub spec fn are_in_line_order(readings: [Reading]) -> Bool {
+  every i, later in readings {
+    every j in 0..i { readings[j].line < later.line }
+  }
+}
+
+pub spec fn repeats(later: Reading, earlier: Reading) -> Bool {
+  earlier.line < later.line and earlier.role == later.role and earlier.level == later.level
+}
+
+pub spec fn has_duplicate_at(faults: [Fault], line: Int) -> Bool {
+  any fault in faults { fault.line == line and fault.reason is :duplicate(_) }
+}
+
+proof fn duplicates_are_adjacent(sorted: [Reading], readings: [Reading]) {
+  require is_permutation(sorted, readings), sorted.sorted(precedes)
+
+  claim has_duplicates(readings)
+    == any i in 1..sorted.size { not precedes(sorted[i - 1], sorted[i]) }
+
+  permutation_all_pairs(sorted, readings, (a, b) => a.role != b.role or a.level != b.level)
+  prove has_duplicates(readings) == has_duplicates(sorted)
+}
+
+proof fn repeats_are_found(faults: [Fault], sorted: [Reading], readings: [Reading]) {
+  require sorted.sorted(precedes), keeps_ties(sorted, readings, precedes)
+  require every i in 1..sorted.size {
+    precedes(sorted[i - 1], sorted[i]) or has_duplicate_at(faults, sorted[i].line)
+  }
+
+  claim reports_duplicates(faults, readings)
+
+  if are_in_line_order(readings) {
+    prove every i, later in sorted {
+      every j, earlier in sorted {
+        if repeats(later, earlier) { has_duplicate_at(faults, later.line) }
+      }
+    } by {
+      if i < j { tied_items_kept_order(sorted, readings, i, j, precedes) }
+      prove j < i
+      prove not precedes(sorted[i - 1], sorted[i])
+    }
   }
 }
