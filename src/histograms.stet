@@ -19,7 +19,9 @@ internal fn Histogram.of(take buckets: List<Bucket>, sum: F64, count: F64) -> Hi
 
   claim succeeds == (counts_never_fall(old buckets) and ends_at(old buckets, count))
   claim if succeeds {
-    identical(result.buckets, old buckets) and identical(result.sum, sum) and result.count == count
+    identical(result.buckets, old buckets)
+      and identical(result.sum, sum)
+      and identical(result.count, count)
   }
 
   for i in 1..buckets.size {

@@ -74,6 +74,11 @@ fn check_value(value: F64, kind: Kind, role: Role) fails Reason {
   }
 }
 
+// True of every reading that interpret makes for a family of this kind.
+pub spec fn suits(reading: Reading, kind: Kind) -> Bool {
+  allows(kind, reading.role) and (reading.role is :bucket | :quantile or reading.level == 0.0)
+}
+
 // The rules for one sample, written apart from the code that they check.
 spec fn is_level(label: Label, kind: Kind) -> Bool {
   (kind == :histogram and label.name == "le") or (kind == :summary and label.name == "quantile")

@@ -1,9 +1,9 @@
 // Puts the readings of one series together, and checks them against each other.
 
 import ./histograms { Bucket, Histogram }
-import ./kinds { Role }
+import ./kinds { Kind, Role }
 import ./problems { Reason }
-import ./readings { Reading }
+import ./readings { Reading, suits }
 
 pub data Quantile { rank: F64, value: F64 }
 
@@ -17,6 +17,7 @@ pub data Inconsistent { faults: List<Fault> } where not faults.is_empty()
 
 // The readings of one series, with no duplicates. Its line is the first that mentions it.
 pub type Parts { pub readonly line: Int, pub readonly timestamp_ms: Int?, readings: List<Reading> }
+  claim any reading in @readings { reading.line == @line }
   claim every i, later in @readings {
     every j in 0..i { precedes(@readings[j], later) }
   }
@@ -70,9 +71,22 @@ fn precedes(a: Reading, b: Reading) -> Bool {
   if a.role == b.role { a.level < b.level } else { Int(a.role) < Int(b.role) }
 }
 
-pub fn Parts.value(self) -> F64 fails Inconsistent { @only(:value).value }
+pub fn Parts.value(self) -> F64 fails Inconsistent {
+  claim succeeds == has_role(@readings, :value)
+  claim if succeeds and all_suit(@readings, :untyped) { is_value_of(result, @readings) }
+  claim if fails error { are_located(error.faults, @readings) }
+
+  @only(:value).value
+}
 
 pub fn Parts.histogram(self) -> Histogram fails Inconsistent {
+  claim if all_suit(@readings, :histogram) {
+    succeeds == (has_totals(@readings) and is_cumulative(@readings))
+  }
+
+  claim if succeeds and all_suit(@readings, :histogram) { is_histogram_of(result, @readings) }
+  claim if fails error { are_located(error.faults, @readings) }
+
   sum = @only(:sum)
   count = @only(:count)
   readings = @readings.filter(reading => reading.role == :bucket)
@@ -87,6 +101,14 @@ pub fn Parts.histogram(self) -> Histogram fails Inconsistent {
 }
 
 pub fn Parts.summary(self) -> Summary fails Inconsistent {
+  claim succeeds == has_totals(@readings)
+  claim if succeeds {
+    every i in 1..result.quantiles.size { result.quantiles[i - 1].rank < result.quantiles[i].rank }
+  }
+
+  claim if succeeds and all_suit(@readings, :summary) { is_summary_of(result, @readings) }
+  claim if fails error { are_located(error.faults, @readings) }
+
   readings = @readings.filter(reading => reading.role == :quantile)
   quantiles = readings.map(reading => Quantile { rank: reading.level, value: reading.value })
   Summary { quantiles, sum: @only(:sum).value, count: @only(:count).value }
@@ -98,6 +120,76 @@ fn Parts.only(self, role: Role) -> Reading fails Inconsistent {
 
 fn fault_at(line: Int, take reason: Reason) -> Inconsistent {
   Inconsistent { faults: [Fault { line, reason }] }
+}
+
+pub spec fn all_suit(readings: [Reading], kind: Kind) -> Bool {
+  every reading in readings { suits(reading, kind) }
+}
+
+// These three say that a series has the number of each of its readings, and no others.
+pub spec fn is_value_of(value: F64, readings: [Reading]) -> Bool {
+  readings is [only] and identical(value, only.value)
+}
+
+pub spec fn is_histogram_of(histogram: Histogram, readings: [Reading]) -> Bool {
+  has_totals(readings)
+    and every reading in readings {
+      match reading.role {
+        :bucket => any bucket in histogram.buckets { is_at(reading, bucket.bound, bucket.count) }
+        :sum => identical(histogram.sum, reading.value)
+        :count => identical(histogram.count, reading.value)
+        :value | :quantile => false
+      }
+    }
+    and every bucket in histogram.buckets {
+      any reading in readings {
+        reading.role == :bucket and is_at(reading, bucket.bound, bucket.count)
+      }
+    }
+}
+
+pub spec fn is_summary_of(summary: Summary, readings: [Reading]) -> Bool {
+  has_totals(readings)
+    and every reading in readings {
+      match reading.role {
+        :quantile => any one in summary.quantiles { is_at(reading, one.rank, one.value) }
+        :sum => identical(summary.sum, reading.value)
+        :count => identical(summary.count, reading.value)
+        :value | :bucket => false
+      }
+    }
+    and every one in summary.quantiles {
+      any reading in readings {
+        reading.role == :quantile and is_at(reading, one.rank, one.value)
+      }
+    }
+}
+
+spec fn is_at(reading: Reading, level: F64, value: F64) -> Bool {
+  identical<F64>(reading.level, level) and identical(reading.value, value)
+}
+
+spec fn has_role(readings: [Reading], role: Role) -> Bool {
+  any reading in readings { reading.role == role }
+}
+
+spec fn has_totals(readings: [Reading]) -> Bool {
+  has_role(readings, :sum) and has_role(readings, :count)
+}
+
+spec fn is_cumulative(readings: [Reading]) -> Bool {
+  every low in readings {
+    every high in readings {
+      if low.role == :bucket and high.role == :bucket and low.level < high.level {
+        low.value <= high.value
+      }
+    }
+  }
+    and any last in readings {
+      last.role == :bucket
+        and last.level == F64.infinity()
+        and any total in readings { total.role == :count and total.value == last.value }
+    }
 }
 
 spec fn have_one_timestamp(readings: [Reading]) -> Bool {
