@@ -4,7 +4,10 @@ import ./histograms { Histogram }
 import ./kinds { Kind }
 import ./labels { Labels }
 import ./readings { Reading }
-import ./series { Fault, Inconsistent, Parts, Summary }
+import ./series {
+  Fault, Inconsistent, Parts, Summary, all_suit, is_consistent, is_histogram_of, is_summary_of,
+  is_value_of, reports_duplicates,
+}
 
 pub data Family { name: Text, help: Text?, metrics: Metrics }
 
@@ -24,9 +27,22 @@ type Readings = List<Reading> where not it.is_empty()
 // A family's readings so far, grouped by series.
 pub type Gathered { by_labels: Map<Labels, Readings> }
 
-pub fn Gathered.new() -> Gathered { Gathered { by_labels: Map() } }
+pub spec fn Gathered.readings_of(self, labels: Labels) -> [Reading] {
+  if @by_labels.get(labels) is some(readings) { readings } else { [] }
+}
+
+pub fn Gathered.new() -> Gathered {
+  claim every labels: Labels { result.readings_of(labels).is_empty() }
+
+  Gathered { by_labels: Map() }
+}
 
 pub fn Gathered.add(edit self, take labels: Labels, reading: Reading) {
+  claim identical(@readings_of(old labels), (old self).readings_of(old labels) + [reading])
+  claim every other: Labels {
+    other == old labels or identical(@readings_of(other), (old self).readings_of(other))
+  }
+
   if edit @by_labels.get(labels) is some(readings) {
     readings.push(reading)
   } else {
@@ -36,6 +52,13 @@ pub fn Gathered.add(edit self, take labels: Labels, reading: Reading) {
 
 // Fails with the faults of all the series that are inconsistent.
 pub fn Gathered.into_metrics(take self, kind: Kind) -> Metrics fails Inconsistent {
+  spec gathered = old self
+  spec is_suited = every labels: Labels { all_suit(gathered.readings_of(labels), kind) }
+
+  claim if is_suited {
+    succeeds == every labels: Labels { is_absent_or_consistent(gathered.readings_of(labels), kind) }
+  }
+
   claim if succeeds {
     match result {
       :counter(all) | :gauge(all) | :untyped(all) => are_distinct(all)
@@ -43,6 +66,13 @@ pub fn Gathered.into_metrics(take self, kind: Kind) -> Metrics fails Inconsisten
       :summary(all) => are_distinct(all)
     }
   }
+
+  claim if succeeds { kind_of(result) == kind }
+  claim if succeeds and is_suited {
+    every labels: Labels { has_series(result, labels, gathered.readings_of(labels)) }
+  }
+
+  claim if fails error { gathered.is_explained_by(error.faults) }
 
   match kind {
     :counter => :counter(@into_series(parts => parts.value()))
@@ -57,7 +87,27 @@ fn Gathered.into_series<T: Owned>(
   take self,
   value_of: fn(Parts) -> T fails Inconsistent,
 ) -> List<Series<T>> fails Inconsistent {
+  spec entries = (old self).by_labels.entry_list()
+
   claim if succeeds { are_distinct(result) }
+  claim if succeeds {
+    result.size == entries.size and every i, one in result {
+      one.labels == entries[i].key
+        and Parts.of(entries[i].value) returns parts
+        and value_of(parts) returns value
+        and identical(one.value, value)
+        and one.timestamp_ms == parts.timestamp_ms
+        and one.line == parts.line
+    }
+  }
+
+  claim if fails {
+    any entry in entries {
+      Parts.of(entry.value) fails or (Parts.of(entry.value) returns parts and value_of(parts) fails)
+    }
+  }
+
+  claim if fails error { (old self).is_explained_by(error.faults) }
 
   var series = List<Series<T>>(), faults = List<Fault>()
   groups = @by_labels.into_list()
@@ -65,7 +115,25 @@ fn Gathered.into_series<T: Owned>(
 
   for at, (labels, readings) in take groups {
     invariant if faults.is_empty() {
-      series.size == at and every i, one in series { one.labels == all[i].0 }
+      series.size == at and every i, one in series {
+        one.labels == all[i].0
+          and Parts.of(all[i].1) returns parts
+          and value_of(parts) returns value
+          and identical(one.value, value)
+          and one.timestamp_ms == parts.timestamp_ms
+          and one.line == parts.line
+      }
+    }
+
+    invariant faults.is_empty() or any i in 0..at {
+      Parts.of(all[i].1) fails or (Parts.of(all[i].1) returns parts and value_of(parts) fails)
+    }
+
+    invariant every i in 0..at { reports_duplicates(faults, all[i].1) }
+    invariant every fault in faults {
+      any i in 0..at {
+        any reading in all[i].1 { reading.line == fault.line }
+      }
     }
 
     {
@@ -84,5 +152,50 @@ fn Gathered.into_series<T: Owned>(
 spec fn are_distinct<T: Owned>(series: [Series<T>]) -> Bool {
   every i, later in series {
     every j in 0..i { series[j].labels != later.labels }
+  }
+}
+
+pub spec fn is_absent_or_consistent(readings: [Reading], kind: Kind) -> Bool {
+  readings.is_empty() or is_consistent(readings, kind)
+}
+
+// Each duplicate is reported, and each fault is on the line of one of the readings.
+pub spec fn Gathered.is_explained_by(self, faults: [Fault]) -> Bool {
+  every labels: Labels { reports_duplicates(faults, @readings_of(labels)) }
+    and every fault in faults {
+      any labels: Labels {
+        any reading in @readings_of(labels) { reading.line == fault.line }
+      }
+    }
+}
+
+pub spec fn kind_of(metrics: Metrics) -> Kind {
+  match metrics {
+    :counter(_) => :counter
+    :gauge(_) => :gauge
+    :histogram(_) => :histogram
+    :summary(_) => :summary
+    :untyped(_) => :untyped
+  }
+}
+
+// The series with these labels is made of just these readings, and with no readings there's none.
+pub spec fn has_series(metrics: Metrics, labels: Labels, readings: [Reading]) -> Bool {
+  match metrics {
+    :counter(all) | :gauge(all) | :untyped(all) => lists(all, labels, readings)
+      and every one in all { one.labels != labels or is_value_of(one.value, readings) }
+    :histogram(all) => lists(all, labels, readings)
+      and every one in all { one.labels != labels or is_histogram_of(one.value, readings) }
+    :summary(all) => lists(all, labels, readings)
+      and every one in all { one.labels != labels or is_summary_of(one.value, readings) }
+  }
+}
+
+spec fn lists<T: Owned>(series: [Series<T>], labels: Labels, readings: [Reading]) -> Bool {
+  first = readings.first() else return every one in series { one.labels != labels }
+  any one in series {
+    one.labels == labels
+      and one.line == first.line
+      and every reading in readings { reading.timestamp_ms == one.timestamp_ms }
   }
 }

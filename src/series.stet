@@ -28,6 +28,7 @@ pub fn Parts.of(take readings: List<Reading>) -> Parts fails Inconsistent {
 
   claim succeeds == (not has_duplicates(old readings) and have_one_timestamp(old readings))
   claim if succeeds { is_permutation(result.readings, old readings) }
+  claim if succeeds { make_the_same_series(result.readings, old readings) }
   claim if succeeds {
     result.line == (old readings)[0].line and result.timestamp_ms == (old readings)[0].timestamp_ms
   }
@@ -42,6 +43,7 @@ pub fn Parts.of(take readings: List<Reading>) -> Parts fails Inconsistent {
   faults = duplicates(readings)
   proof repeats_are_found(faults, readings, old readings)
   proof duplicates_are_adjacent(readings, old readings)
+  proof order_of_readings_is_ignored(readings, old readings)
   if not faults.is_empty() { fail Inconsistent { faults } }
   if stray is some(reading) { fail fault_at(reading.line, :mixed_timestamps(line)) }
   Parts { line, timestamp_ms, readings }
@@ -72,7 +74,10 @@ fn precedes(a: Reading, b: Reading) -> Bool {
 }
 
 pub fn Parts.value(self) -> F64 fails Inconsistent {
-  claim succeeds == has_role(@readings, :value)
+  claim every kind: Kind {
+    kind is :histogram | :summary or succeeds == is_complete(@readings, kind)
+  }
+
   claim if succeeds and all_suit(@readings, :untyped) { is_value_of(result, @readings) }
   claim if fails error { are_located(error.faults, @readings) }
 
@@ -80,9 +85,7 @@ pub fn Parts.value(self) -> F64 fails Inconsistent {
 }
 
 pub fn Parts.histogram(self) -> Histogram fails Inconsistent {
-  claim if all_suit(@readings, :histogram) {
-    succeeds == (has_totals(@readings) and is_cumulative(@readings))
-  }
+  claim if all_suit(@readings, :histogram) { succeeds == is_complete(@readings, :histogram) }
 
   claim if succeeds and all_suit(@readings, :histogram) { is_histogram_of(result, @readings) }
   claim if fails error { are_located(error.faults, @readings) }
@@ -101,7 +104,7 @@ pub fn Parts.histogram(self) -> Histogram fails Inconsistent {
 }
 
 pub fn Parts.summary(self) -> Summary fails Inconsistent {
-  claim succeeds == has_totals(@readings)
+  claim succeeds == is_complete(@readings, :summary)
   claim if succeeds {
     every i in 1..result.quantiles.size { result.quantiles[i - 1].rank < result.quantiles[i].rank }
   }
@@ -126,12 +129,29 @@ pub spec fn all_suit(readings: [Reading], kind: Kind) -> Bool {
   every reading in readings { suits(reading, kind) }
 }
 
+// The readings of one series make a whole that doesn't contradict itself.
+pub spec fn is_consistent(readings: [Reading], kind: Kind) -> Bool {
+  not has_duplicates(readings) and have_one_timestamp(readings) and is_complete(readings, kind)
+}
+
+spec fn is_complete(readings: [Reading], kind: Kind) -> Bool {
+  opaque
+
+  match kind {
+    :counter | :gauge | :untyped => has_role(readings, :value)
+    :histogram => has_totals(readings) and is_cumulative(readings)
+    :summary => has_totals(readings)
+  }
+}
+
 // These three say that a series has the number of each of its readings, and no others.
 pub spec fn is_value_of(value: F64, readings: [Reading]) -> Bool {
   readings is [only] and identical(value, only.value)
 }
 
 pub spec fn is_histogram_of(histogram: Histogram, readings: [Reading]) -> Bool {
+  opaque
+
   has_totals(readings)
     and every reading in readings {
       match reading.role {
@@ -149,6 +169,8 @@ pub spec fn is_histogram_of(histogram: Histogram, readings: [Reading]) -> Bool {
 }
 
 pub spec fn is_summary_of(summary: Summary, readings: [Reading]) -> Bool {
+  opaque
+
   has_totals(readings)
     and every reading in readings {
       match reading.role {
@@ -238,6 +260,23 @@ pub spec fn repeats(later: Reading, earlier: Reading) -> Bool {
 
 pub spec fn has_duplicate_at(faults: [Fault], line: Int) -> Bool {
   any fault in faults { fault.line == line and fault.reason is :duplicate(_) }
+}
+
+spec fn make_the_same_series(a: [Reading], b: [Reading]) -> Bool {
+  every kind: Kind {
+    all_suit(a, kind) == all_suit(b, kind) and is_complete(a, kind) == is_complete(b, kind)
+  }
+    and every value: F64 { is_value_of(value, a) == is_value_of(value, b) }
+    and every histogram: Histogram {
+      is_histogram_of(histogram, a) == is_histogram_of(histogram, b)
+    }
+    and every summary: Summary { is_summary_of(summary, a) == is_summary_of(summary, b) }
+}
+
+proof fn order_of_readings_is_ignored(a: [Reading], b: [Reading]) {
+  require is_permutation(a, b)
+
+  claim make_the_same_series(a, b)
 }
 
 proof fn duplicates_are_adjacent(sorted: [Reading], readings: [Reading]) {
