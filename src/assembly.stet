@@ -1,11 +1,13 @@
 // Sorts a text's lines into families, and keeps those that have no problems.
 
-import ./families { Family, Gathered }
+import ./families { Family, Gathered, has_distinct_series, has_series, kind_of }
 import ./kinds { Kind, Role, owner_of }
+import ./labels { Labels }
 import ./lines { Sample, is_comment, parse_line }
 import ./meaning { first_kind }
-import ./problems { Problem, Reason }
-import ./readings { interpret }
+import ./problems { Problem, Reason, blames, has_duplicate }
+import ./readings { Reading, interpret }
+import ./series { are_in_line_order, repeats }
 
 // A family whose lines are still being read.
 type Draft {
@@ -110,10 +112,44 @@ fn Assembly.draft(edit self, name: Str) -> edit Draft {
 fn Assembly.kind_of(self, name: Str) -> Kind { @kinds.get(name) else :untyped }
 
 fn Assembly.finish(take self) -> (List<Family>, List<Problem>) {
+  spec before = old self
+
+  claim result.1.sorted((a, b) => a.line < b.line)
+  claim result.0.all_distinct(family => family.name)
+  claim every family in result.0 { before.may_give(family) }
+  claim every problem in before.problems { result.1.has(problem) }
+  claim every problem in result.1 { before.problems.has(problem) or before.may_find(problem) }
+  claim every name, draft in before.drafts { draft.is_settled(name, result.0, result.1) }
+
+  spec whole = self
+  spec all = @drafts.entry_list()
   var families = List<Family>(), problems = take @problems
-  for (name, draft) in take @drafts.into_list() {
+  for at, (name, draft) in take @drafts.into_list() {
+    invariant families.all_distinct(family => family.name)
+    invariant every family in families {
+      any i in 0..at { all[i].key == family.name }
+    }
+
+    invariant every family in families { whole.may_give(family) }
+    invariant every problem in whole.problems { problems.has(problem) }
+    invariant every problem in problems { whole.problems.has(problem) or whole.may_find(problem) }
+    invariant every i in 0..at { all[i].value.is_settled(all[i].key, families, problems) }
+
     metrics = draft.gathered.into_metrics(@kinds.get(name) else :untyped) catch inconsistent {
-      for fault in take inconsistent.faults {
+      spec faults = inconsistent.faults
+      spec earlier = problems
+      for done, fault in take inconsistent.faults {
+        invariant earlier.is_prefix_of(problems)
+        invariant every problem in problems {
+          whole.problems.has(problem) or whole.may_find(problem)
+        }
+
+        invariant every one in faults[..done] {
+          (all[at].value.has_bad_line and one.reason is :missing(_)) or any problem in problems {
+            problem.line == one.line and problem.family == name and problem.reason == one.reason
+          }
+        }
+
         // A part that seems to be missing may be on the line that was refused.
         if draft.has_bad_line and fault.reason is :missing(_) { continue }
         problems.push(Problem { line: fault.line, family: name, reason: fault.reason })
@@ -129,4 +165,46 @@ fn Assembly.finish(take self) -> (List<Family>, List<Problem>) {
 
   problems.sort_by_int(problem => problem.line)
   (families, problems)
+}
+
+// The family is its draft's, which has no bad line and no inconsistent series.
+spec fn Assembly.may_give(self, family: Family) -> Bool {
+  draft = @drafts.get(family.name) else return false
+  kind = @kind_of(family.name)
+  not draft.has_bad_line
+    and family.help == draft.help?.value
+    and kind_of(family.metrics) == kind
+    and has_distinct_series(family.metrics)
+    and if draft.gathered.suits(kind) {
+      draft.gathered.is_consistent(kind) and every labels: Labels {
+        has_series(family.metrics, labels, draft.gathered.readings_of(labels))
+      }
+    }
+}
+
+// The problem is on a line of a draft that has an inconsistent series.
+spec fn Assembly.may_find(self, problem: Problem) -> Bool {
+  name = problem.family else return false
+  draft = @drafts.get(name) else return false
+  kind = @kind_of(name)
+  draft.gathered.has_line(problem.line)
+    and not (draft.gathered.suits(kind) and draft.gathered.is_consistent(kind))
+}
+
+// The draft became a family or has a problem, and all of its duplicates are reported.
+spec fn Draft.is_settled(self, name: Str, families: [Family], problems: [Problem]) -> Bool {
+  (@has_bad_line or blames(problems, name) or any family in families { family.name == name })
+    and every labels: Labels {
+      lists_duplicates(problems, name, @gathered.readings_of(labels))
+    }
+}
+
+spec fn lists_duplicates(problems: [Problem], family: Str, readings: [Reading]) -> Bool {
+  if are_in_line_order(readings) {
+    every later in readings {
+      every earlier in readings {
+        if repeats(later, earlier) { has_duplicate(problems, family, later.line) }
+      }
+    }
+  }
 }

@@ -53,22 +53,11 @@ pub fn Gathered.add(edit self, take labels: Labels, reading: Reading) {
 // Fails with the faults of all the series that are inconsistent.
 pub fn Gathered.into_metrics(take self, kind: Kind) -> Metrics fails Inconsistent {
   spec gathered = old self
-  spec is_suited = every labels: Labels { all_suit(gathered.readings_of(labels), kind) }
 
-  claim if is_suited {
-    succeeds == every labels: Labels { is_absent_or_consistent(gathered.readings_of(labels), kind) }
-  }
+  claim if gathered.suits(kind) { succeeds == gathered.is_consistent(kind) }
 
-  claim if succeeds {
-    match result {
-      :counter(all) | :gauge(all) | :untyped(all) => are_distinct(all)
-      :histogram(all) => are_distinct(all)
-      :summary(all) => are_distinct(all)
-    }
-  }
-
-  claim if succeeds { kind_of(result) == kind }
-  claim if succeeds and is_suited {
+  claim if succeeds { kind_of(result) == kind and has_distinct_series(result) }
+  claim if succeeds and gathered.suits(kind) {
     every labels: Labels { has_series(result, labels, gathered.readings_of(labels)) }
   }
 
@@ -149,24 +138,42 @@ fn Gathered.into_series<T: Owned>(
   series
 }
 
+pub spec fn has_distinct_series(metrics: Metrics) -> Bool {
+  opaque
+
+  match metrics {
+    :counter(all) | :gauge(all) | :untyped(all) => are_distinct(all)
+    :histogram(all) => are_distinct(all)
+    :summary(all) => are_distinct(all)
+  }
+}
+
 spec fn are_distinct<T: Owned>(series: [Series<T>]) -> Bool {
   every i, later in series {
     every j in 0..i { series[j].labels != later.labels }
   }
 }
 
-pub spec fn is_absent_or_consistent(readings: [Reading], kind: Kind) -> Bool {
-  readings.is_empty() or is_consistent(readings, kind)
+pub spec fn Gathered.suits(self, kind: Kind) -> Bool {
+  every labels: Labels { all_suit(@readings_of(labels), kind) }
+}
+
+pub spec fn Gathered.is_consistent(self, kind: Kind) -> Bool {
+  every labels: Labels {
+    @readings_of(labels).is_empty() or is_consistent(@readings_of(labels), kind)
+  }
+}
+
+pub spec fn Gathered.has_line(self, line: Int) -> Bool {
+  any labels: Labels {
+    any reading in @readings_of(labels) { reading.line == line }
+  }
 }
 
 // Each duplicate is reported, and each fault is on the line of one of the readings.
 pub spec fn Gathered.is_explained_by(self, faults: [Fault]) -> Bool {
   every labels: Labels { reports_duplicates(faults, @readings_of(labels)) }
-    and every fault in faults {
-      any labels: Labels {
-        any reading in @readings_of(labels) { reading.line == fault.line }
-      }
-    }
+    and every fault in faults { @has_line(fault.line) }
 }
 
 pub spec fn kind_of(metrics: Metrics) -> Kind {
@@ -181,6 +188,8 @@ pub spec fn kind_of(metrics: Metrics) -> Kind {
 
 // The series with these labels is made of just these readings, and with no readings there's none.
 pub spec fn has_series(metrics: Metrics, labels: Labels, readings: [Reading]) -> Bool {
+  opaque
+
   match metrics {
     :counter(all) | :gauge(all) | :untyped(all) => lists(all, labels, readings)
       and every one in all { one.labels != labels or is_value_of(one.value, readings) }

@@ -55,3 +55,13 @@ Reason is Shown {
     }
   }
 }
+
+pub spec fn blames(problems: [Problem], family: Str) -> Bool {
+  any problem in problems { problem.family == family }
+}
+
+pub spec fn has_duplicate(problems: [Problem], family: Str, line: Int) -> Bool {
+  any problem in problems {
+    problem.family == family and problem.line == line and problem.reason is :duplicate(_)
+  }
+}
