@@ -12,6 +12,7 @@ import ./src/histograms
 import ./src/kinds
 import ./src/labels
 import ./src/lines
+import ./src/meaning { Source }
 import ./src/problems
 import ./src/series
 
@@ -39,7 +40,12 @@ const byte_order_mark: [u8] = [0xef, 0xbb, 0xbf]
 
 // Reads a whole text, whose lines can be in any order. It can be given as a Str or as bytes.
 pub fn parse(text: [u8]) -> Report {
+  spec body = if text.starts_with(byte_order_mark) { text[byte_order_mark.size..] } else { text }
+  spec written = body.line_list()
+  spec source = Source { lines: written, kinds: assembly.declared_kinds(written) }
+
   claim terminates
+  claim source.has_families(result.families) and source.has_problems(result.problems)
 
   (sound, found) = assembly.assemble((text.strip_prefix(byte_order_mark) else text).lines())
   Report { families: sound, problems: found }
