@@ -13,7 +13,7 @@ import ./src/kinds
 import ./src/labels
 import ./src/lines
 import ./src/meaning { Source }
-import ./src/problems
+import ./src/problems { blames }
 import ./src/series
 
 pub type Family = families.Family
@@ -40,21 +40,36 @@ const byte_order_mark: [u8] = [0xef, 0xbb, 0xbf]
 
 // Reads a whole text, whose lines can be in any order. It can be given as a Str or as bytes.
 pub fn parse(text: [u8]) -> Report {
-  spec body = if text.starts_with(byte_order_mark) { text[byte_order_mark.size..] } else { text }
-  spec written = body.line_list()
-  spec source = Source { lines: written, kinds: assembly.declared_kinds(written) }
+  spec source = Source { lines: lines_of(text), kinds: assembly.declared_kinds(lines_of(text)) }
 
   claim terminates
+
+  // proved.stet says what this means for each of the rules in NOTES.md.
   claim source.has_families(result.families) and source.has_problems(result.problems)
 
   (sound, found) = assembly.assemble((text.strip_prefix(byte_order_mark) else text).lines())
   Report { families: sound, problems: found }
 }
 
+internal spec fn lines_of(text: [u8]) -> [[u8]] {
+  body = if text.starts_with(byte_order_mark) { text[byte_order_mark.size..] } else { text }
+  body.line_list()
+}
+
 // Searches for a family, and returns none if the text doesn't have it. If it was rejected, this
 // fails with its first problem, so that a broken family isn't mistaken for an absent one.
 pub fn Report.family(self, name: Str) -> read Family? fails Problem {
   from self
+
+  claim fails == blames(@problems, name)
+  claim if fails problem { problem.family == name and @problems.has(problem) }
+  claim if succeeds {
+    if result is some(family) {
+      family.name == name and any one in @families { identical(one, family) }
+    } else {
+      every one in @families { one.name != name }
+    }
+  }
 
   if @problems.first_where(problem => problem.family == name) is some(problem) { fail problem }
   @families.first_where(family => family.name == name)

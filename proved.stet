@@ -1,0 +1,171 @@
+// The harms that the rules in NOTES.md forbid, each proved never to come of parsing any text.
+
+import ./metriclines { lines_of, parse }
+import ./src/assembly { declared_kinds }
+import ./src/families { Family, Metrics, Series, has_series }
+import ./src/labels { Labels }
+import ./src/meaning { Placed, Source, first_kind, parsed, placed }
+import ./src/problems { blames, has_duplicate }
+import ./src/readings { Reading }
+
+// Rule 2. Of two valid samples for the same part of a series, the later is reported, and neither
+// is given to the caller.
+pub proof fn no_duplicate_is_picked(text: [u8], earlier: Size, later: Size) {
+  spec source = Source { lines: lines_of(text), kinds: declared_kinds(lines_of(text)) }
+  spec report = parse(text)
+
+  claim if earlier < later
+      and sample_at(source, earlier) is some(a)
+      and sample_at(source, later) is some(b) {
+    if a.family == b.family
+        and a.labels == b.labels
+        and a.reading.role == b.reading.role
+        and a.reading.level == b.reading.level {
+      has_duplicate(report.problems, b.family, later + 1)
+        and every family in report.families { family.name != b.family }
+    }
+  }
+
+  sample_reaches_its_series(source, earlier, source.lines.size)
+  sample_reaches_its_series(source, later, source.lines.size)
+}
+
+// Rule 4. The first valid TYPE line decides a family's type, and a counter, a gauge or an untyped
+// family never gets a number from a line with any other name.
+pub proof fn no_suffix_joins_a_plain_family(text: [u8]) {
+  spec source = Source { lines: lines_of(text), kinds: declared_kinds(lines_of(text)) }
+
+  claim every name: Str { source.kinds.get(name) == first_kind(source.lines, name) }
+  claim every family in parse(text).families { is_from_its_own_name(family, source) } by {
+    described_family_is_from_its_own_name(family, source)
+  }
+}
+
+// Rule 5. A valid sample is in its family, or a problem names that family. Any other sample, and
+// any line that can't be read, has a problem on its own line.
+pub proof fn no_sample_goes_missing(text: [u8], index: Size) {
+  spec source = Source { lines: lines_of(text), kinds: declared_kinds(lines_of(text)) }
+  spec report = parse(text)
+
+  claim if sample_at(source, index) is some(one) {
+    blames(report.problems, one.family) or any family in report.families {
+      family.name == one.family and holds(family.metrics, one.labels, one.reading)
+    }
+  } else {
+    if source.lines.get(index) is some(line) and parsed(line) is :sample(_) | :malformed(_, _) {
+      any problem in report.problems { problem.line == index + 1 }
+    }
+  }
+
+  sample_reaches_its_series(source, index, source.lines.size)
+  if sample_at(source, index) is some(one) {
+    prove every family in report.families {
+      if family.name == one.family { holds(family.metrics, one.labels, one.reading) }
+    } by {
+      series_holds_its_readings(family.metrics, one.labels, source.series(one.family, one.labels))
+    }
+  }
+}
+
+// Rule 6. A family whose own lines are sound can be looked up, whatever else is in the text.
+pub proof fn no_sound_family_is_lost(text: [u8], name: Str) {
+  spec source = Source { lines: lines_of(text), kinds: declared_kinds(lines_of(text)) }
+
+  claim if source.mentions(name) and source.is_sound(name) {
+    parse(text).family(name) is some(family) and source.describes(family)
+  }
+}
+
+spec fn sample_at(source: Source, index: Int) -> Placed? {
+  placed(try source.lines.get(index), index + 1, source.kinds)
+}
+
+spec fn is_from_its_own_name(family: Family, source: Source) -> Bool {
+  if family.metrics is :counter(all) | :gauge(all) | :untyped(all) {
+    every one in all {
+      source.lines.get(one.line - 1) is some(text) and says(text, family.name, one.value)
+    }
+  }
+}
+
+spec fn says(text: [u8], name: Str, value: F64) -> Bool {
+  parsed(text) is :sample(sample) and sample.name == name and identical(sample.value, value)
+}
+
+// A caller can find the reading's number in these metrics, under its labels and its timestamp.
+spec fn holds(metrics: Metrics, labels: Labels, reading: Reading) -> Bool {
+  Reading { role, level, value, .. } = reading
+  match metrics {
+    :counter(all) | :gauge(all) | :untyped(all) => any one in all {
+      is_for(one, labels, reading) and identical(one.value, value)
+    }
+    :histogram(all) => any one in all {
+      is_for(one, labels, reading) and match role {
+        :sum => identical(one.value.sum, value)
+        :count => identical(one.value.count, value)
+        else => any bucket in one.value.buckets {
+          bucket.bound == level and identical(bucket.count, value)
+        }
+      }
+    }
+    :summary(all) => any one in all {
+      is_for(one, labels, reading) and match role {
+        :sum => identical(one.value.sum, value)
+        :count => identical(one.value.count, value)
+        else => any quantile in one.value.quantiles {
+          quantile.rank == level and identical(quantile.value, value)
+        }
+      }
+    }
+  }
+}
+
+spec fn is_for<T: Owned>(series: Series<T>, labels: Labels, reading: Reading) -> Bool {
+  series.labels == labels and series.timestamp_ms == reading.timestamp_ms
+}
+
+proof fn sample_reaches_its_series(source: Source, index: Int, count: Int) {
+  claim if index < count <= source.lines.size and sample_at(source, index) is some(one) {
+    any reading in source.readings(one.family, one.labels, count) {
+      identical(reading, one.reading)
+    }
+  }
+
+  if count > 0 { sample_reaches_its_series(source, index, count - 1) }
+}
+
+proof fn series_holds_its_readings(metrics: Metrics, labels: Labels, readings: [Reading]) {
+  claim if has_series(metrics, labels, readings) {
+    every reading in readings { holds(metrics, labels, reading) }
+  }
+}
+
+proof fn values_have_their_family_name(source: Source, family: Str, labels: Labels, count: Int) {
+  claim every reading in source.readings(family, labels, count) {
+    if reading.role == :value {
+      source.lines.get(reading.line - 1) is some(text) and says(text, family, reading.value)
+    }
+  }
+
+  if source.lines.get(count - 1) is some(text) {
+    values_have_their_family_name(source, family, labels, count - 1)
+    unfold placed(text, count, source.kinds)
+  }
+}
+
+proof fn described_family_is_from_its_own_name(family: Family, source: Source) {
+  claim if source.describes(family) { is_from_its_own_name(family, source) }
+
+  if source.describes(family) and family.metrics is :counter(all) | :gauge(all) | :untyped(all) {
+    prove every one in all {
+      source.lines.get(one.line - 1) is some(text) and says(text, family.name, one.value)
+    } by {
+      values_have_their_family_name(source, family.name, one.labels, source.lines.size)
+      prove has_series(family.metrics, one.labels, source.series(family.name, one.labels))
+      prove source.series(family.name, one.labels) is [only]
+        and only.line == one.line
+        and only.role == :value
+        and identical(only.value, one.value)
+    }
+  }
+}
