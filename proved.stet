@@ -149,7 +149,6 @@ proof fn values_have_their_family_name(source: Source, family: Str, labels: Labe
 
   if source.lines.get(count - 1) is some(text) {
     values_have_their_family_name(source, family, labels, count - 1)
-    unfold placed(text, count, source.kinds)
   }
 }
 
@@ -161,11 +160,6 @@ proof fn described_family_is_from_its_own_name(family: Family, source: Source) {
       source.lines.get(one.line - 1) is some(text) and says(text, family.name, one.value)
     } by {
       values_have_their_family_name(source, family.name, one.labels, source.lines.size)
-      prove has_series(family.metrics, one.labels, source.series(family.name, one.labels))
-      prove source.series(family.name, one.labels) is [only]
-        and only.line == one.line
-        and only.role == :value
-        and identical(only.value, one.value)
     }
   }
 }

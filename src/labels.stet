@@ -23,7 +23,6 @@ pub fn Labels.of(take items: List<Label>) -> Labels? {
     every j in 0..i { items[j].name < items[i].name }
   }
 
-  proof permutation_distinct(items, old items, label => label.name)
   Labels { items }
 }
 

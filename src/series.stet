@@ -284,9 +284,6 @@ proof fn duplicates_are_adjacent(sorted: [Reading], readings: [Reading]) {
 
   claim has_duplicates(readings)
     == any i in 1..sorted.size { not precedes(sorted[i - 1], sorted[i]) }
-
-  permutation_all_pairs(sorted, readings, (a, b) => a.role != b.role or a.level != b.level)
-  prove has_duplicates(readings) == has_duplicates(sorted)
 }
 
 proof fn repeats_are_found(faults: [Fault], sorted: [Reading], readings: [Reading]) {
@@ -296,16 +293,4 @@ proof fn repeats_are_found(faults: [Fault], sorted: [Reading], readings: [Readin
   }
 
   claim reports_duplicates(faults, readings)
-
-  if are_in_line_order(readings) {
-    prove every i, later in sorted {
-      every j, earlier in sorted {
-        if repeats(later, earlier) { has_duplicate_at(faults, later.line) }
-      }
-    } by {
-      if i < j { tied_items_kept_order(sorted, readings, i, j, precedes) }
-      prove j < i
-      prove not precedes(sorted[i - 1], sorted[i])
-    }
-  }
 }
