@@ -3,9 +3,11 @@
 import ./metriclines { lines_of, parse }
 import ./src/assembly { declared_kinds }
 import ./src/families { Family, Metrics, Series, has_series }
+import ./src/kinds { Kind }
 import ./src/labels { Labels }
-import ./src/meaning { Placed, Source, first_kind, parsed, placed }
-import ./src/problems { blames, has_duplicate }
+import ./src/lines { Sample }
+import ./src/meaning { Placed, Source, first_kind, parsed, place, placed }
+import ./src/problems { Problem, blames, has_duplicate }
 import ./src/readings { Reading }
 
 // Rule 2. Of two valid samples for the same part of a series, the later is reported, and neither
@@ -30,6 +32,20 @@ pub proof fn no_duplicate_is_picked(text: [u8], earlier: Size, later: Size) {
   sample_reaches_its_series(source, later, source.lines.size)
 }
 
+// Rules 1 and 2. Two lines with the same name and labels never both pass, whatever their values.
+pub proof fn no_repeated_line_passes(text: [u8], earlier: Size, later: Size) {
+  spec source = Source { lines: lines_of(text), kinds: declared_kinds(lines_of(text)) }
+
+  claim if earlier < later
+      and source.lines.get(earlier) is some(first)
+      and source.lines.get(later) is some(second)
+      and are_alike(first, second) {
+    any problem in parse(text).problems { problem.line == earlier + 1 or problem.line == later + 1 }
+  }
+
+  repeated_line_is_reported(source, parse(text).problems, earlier, later)
+}
+
 // Rule 4. The first valid TYPE line decides a family's type, and a counter, a gauge or an untyped
 // family never gets a number from a line with any other name.
 pub proof fn no_suffix_joins_a_plain_family(text: [u8]) {
@@ -42,7 +58,8 @@ pub proof fn no_suffix_joins_a_plain_family(text: [u8]) {
 }
 
 // Rule 5. A valid sample is in its family, or a problem names that family. Any other sample, and
-// any line that can't be read, has a problem on its own line.
+// any line that can't be read, has a problem on its own line. By parse_line's claim, that covers
+// every line that isn't blank or a comment.
 pub proof fn no_sample_goes_missing(text: [u8], index: Size) {
   spec source = Source { lines: lines_of(text), kinds: declared_kinds(lines_of(text)) }
   spec report = parse(text)
@@ -78,6 +95,13 @@ pub proof fn no_sound_family_is_lost(text: [u8], name: Str) {
 
 spec fn sample_at(source: Source, index: Int) -> Placed? {
   placed(try source.lines.get(index), index + 1, source.kinds)
+}
+
+spec fn are_alike(first: [u8], second: [u8]) -> Bool {
+  parsed(first) is :sample(a)
+    and parsed(second) is :sample(b)
+    and a.name == b.name
+    and is_permutation(a.labels.items, b.labels.items)
 }
 
 spec fn is_from_its_own_name(family: Family, source: Source) -> Bool {
@@ -161,5 +185,50 @@ proof fn described_family_is_from_its_own_name(family: Family, source: Source) {
     } by {
       values_have_their_family_name(source, family.name, one.labels, source.lines.size)
     }
+  }
+}
+
+proof fn same_labels_lead_to_one_series(
+  a: Sample,
+  b: Sample,
+  a_line: Int,
+  b_line: Int,
+  kinds: Map<Text, Kind>,
+) {
+  claim if a.name == b.name and is_permutation(a.labels.items, b.labels.items) {
+    if place(a, a_line, kinds) is some(x) and place(b, b_line, kinds) is some(y) {
+      x.family == y.family
+        and x.labels == y.labels
+        and x.reading.role == y.reading.role
+        and x.reading.level == y.reading.level
+    }
+  }
+
+  if is_permutation(a.labels.items, b.labels.items) {
+    permutation_sorted(a.labels.items, b.labels.items, (x, y) => x.name < y.name)
+    prove identical(a.labels, b.labels)
+  }
+}
+
+proof fn repeated_line_is_reported(
+  source: Source,
+  problems: [Problem],
+  earlier: Size,
+  later: Size,
+) {
+  claim if source.has_problems(problems)
+      and earlier < later
+      and source.lines.get(earlier) is some(first)
+      and source.lines.get(later) is some(second)
+      and are_alike(first, second) {
+    any problem in problems { problem.line == earlier + 1 or problem.line == later + 1 }
+  }
+
+  sample_reaches_its_series(source, earlier, source.lines.size)
+  sample_reaches_its_series(source, later, source.lines.size)
+  if earlier < later < source.lines.size
+      and parsed(source.lines[earlier]) is :sample(a)
+      and parsed(source.lines[later]) is :sample(b) {
+    same_labels_lead_to_one_series(a, b, earlier + 1, later + 1, source.kinds)
   }
 }

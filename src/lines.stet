@@ -42,6 +42,9 @@ const single_quoted_stops = ascii_set(`'\`)
 
 // Reads a line that has no line ending.
 pub fn parse_line(line: [u8]) -> Line {
+  // A line that could be a sample is never passed over.
+  claim if is_meant_as_sample(line) { result is :sample(_) | :malformed(_, _) }
+
   // So the search for TYPE lines can skip the others unread.
   claim if result is :kind(_, _) { is_comment(line) }
 
@@ -216,4 +219,9 @@ fn Cursor.peek(self) -> u8? { @line.get(@at) }
 
 fn error_at(offset: Size, mistake: Mistake) -> SyntaxError {
   SyntaxError { column: offset + 1, mistake }
+}
+
+// The line is neither blank nor a comment.
+spec fn is_meant_as_sample(line: [u8]) -> Bool {
+  line.first_where(byte => byte != ' ' and byte != '\t') is some(first) and first != '#'
 }
