@@ -1,5 +1,7 @@
 // Sorts a text's lines into families, and keeps those that have no problems.
 
+part proofs/assembly
+
 import ./families { Family, Gathered, has_distinct_series, has_series, kind_of }
 import ./kinds { Kind, Role, owner_of }
 import ./labels { Labels }
@@ -32,62 +34,14 @@ pub fn assemble(lines: [[u8]]) -> (List<Family>, List<Problem>) {
 
   var assembly = Assembly { kinds: declared_kinds(lines), drafts: Map(), problems: [] }
   for index, line in lines {
-    invariant identical(assembly.kinds, source.kinds)
-    invariant every family: Str, labels: Labels {
-      identical(assembly.readings_of(family, labels), source.readings(family, labels, index))
-    }
+    invariant assembly.follows(source, index)
 
-    invariant every family: Str {
-      assembly.drafts.has(family) == any i in 0..index { source.is_about(i, family) }
-    }
-
-    invariant every family: Str {
-      assembly.kind_declared(family) == first_kind(lines[..index], family)
-    }
-
-    invariant every family: Str {
-      assembly.help_declared(family) == first_help(lines[..index], family)
-    }
-
-    invariant every family: Str {
-      assembly.has_bad_line(family) == blames(assembly.problems, family)
-    }
-
-    invariant every i in 0..index { source.is_reported(i, assembly.problems) }
-    invariant every problem in assembly.problems {
-      source.is_bad(problem.line - 1) and source.is_located(problem)
-    }
-
-    prove assembly.refuses(line, index + 1) == source.is_bad(index)
+    spec was = assembly
     assembly.add_line(line, index + 1)
+    proof still_follows(was, assembly, source, index)
   }
 
-  prove every name: Str {
-    assembly.has_bad_line(name)
-      == any index in 0..lines.size { source.is_about(index, name) and source.is_bad(index) }
-  }
-
-  prove every name, draft in assembly.drafts {
-    every labels: Labels {
-      identical(draft.gathered.readings_of(labels), source.series(name, labels))
-    }
-  }
-
-  prove every name, draft in assembly.drafts { draft.gathered.suits(source.kind_of(name)) }
-  prove every name, draft in assembly.drafts {
-    source.is_sound(name)
-      == (not draft.has_bad_line and draft.gathered.is_consistent(source.kind_of(name)))
-  }
-
-  prove every name: Str { assembly.drafts.has(name) or source.is_sound(name) }
-  prove every problem: Problem {
-    if assembly.may_find(problem) { source.is_located(problem) }
-  }
-
-  prove every family: Family {
-    if assembly.may_give(family) { source.is_sound(family.name) and source.describes(family) }
-  }
-
+  proof drafts_agree_with_source(assembly, source)
   assembly.finish()
 }
 
@@ -109,45 +63,10 @@ pub fn declared_kinds(lines: [[u8]]) -> Map<Text, Kind> {
 
 fn Assembly.add_line(edit self, text: [u8], line: Int) {
   spec was = old self
-  spec is_bad = was.refuses(text, line)
 
   proved require 1 <= line <= Size.max_items()
 
-  claim identical(@kinds, was.kinds)
-  claim every family: Str {
-    @drafts.has(family) == (was.drafts.has(family) or is_about(text, family, was.kinds))
-  }
-
-  claim every family: Str {
-    @kind_declared(family) == (was.kind_declared(family) else kind_on(text, family))
-  }
-
-  claim every family: Str {
-    @help_declared(family) == (was.help_declared(family) else help_on(text, family))
-  }
-
-  claim every family: Str, labels: Labels {
-    identical(
-      @readings_of(family, labels),
-      was.readings_of(family, labels) + added(placed(text, line, was.kinds), family, labels),
-    )
-  }
-
-  claim every family: Str {
-    @has_bad_line(family)
-      == (was.has_bad_line(family) or (is_bad and is_about(text, family, was.kinds)))
-  }
-
-  claim was.problems.is_prefix_of(@problems) and (@problems.size > was.problems.size) == is_bad
-  claim every i in was.problems.size..@problems.size {
-    @problems[i].line == line and fits(@problems[i], text, was.kinds)
-  }
-
-  claim every family: Str {
-    if is_bad and is_about(text, family, was.kinds) {
-      any i in was.problems.size..@problems.size { @problems[i].family == family }
-    }
-  }
+  claim @has_read(was, text, line)
 
   proof {
     unfold parsed(text)
@@ -296,106 +215,4 @@ fn Assembly.finish(take self) -> (List<Family>, List<Problem>) {
 
   problems.sort_by_int(problem => problem.line)
   (families, problems)
-}
-
-spec fn Assembly.readings_of(self, family: Str, labels: Labels) -> [Reading] {
-  if @drafts.get(family) is some(draft) { draft.gathered.readings_of(labels) } else { [] }
-}
-
-spec fn Assembly.kind_declared(self, family: Str) -> Kind? { (try @drafts.get(family)).kind?.value }
-
-spec fn Assembly.help_declared(self, family: Str) -> Text? { (try @drafts.get(family)).help?.value }
-
-spec fn Assembly.has_bad_line(self, family: Str) -> Bool {
-  @drafts.get(family) is some(draft) and draft.has_bad_line
-}
-
-// Since it was as given, all that's happened is that these families were rejected on this line.
-spec fn Assembly.has_rejected(self, was: Assembly, line: Int, is_blamed: fn(Str) -> Bool) -> Bool {
-  @keeps_declarations(was)
-    and every family: Str, labels: Labels {
-      identical(@readings_of(family, labels), was.readings_of(family, labels))
-    }
-    and every family: Str {
-      @drafts.has(family) == (was.drafts.has(family) or is_blamed(family))
-    }
-    and every family: Str {
-      @has_bad_line(family) == (was.has_bad_line(family) or is_blamed(family))
-    }
-    and was.problems.is_prefix_of(@problems)
-    and was.problems.size < @problems.size
-    and every i in was.problems.size..@problems.size {
-      @problems[i].line == line and @problems[i].family is some(family) and is_blamed(family)
-    }
-    and every family: Str {
-      if is_blamed(family) {
-        any i in was.problems.size..@problems.size { @problems[i].family == family }
-      }
-    }
-}
-
-// Or all that's happened is that this sample was added to its series.
-spec fn Assembly.has_gathered(self, was: Assembly, one: Placed) -> Bool {
-  @keeps_declarations(was)
-    and every family: Str, labels: Labels {
-      identical(
-        @readings_of(family, labels),
-        was.readings_of(family, labels) + added(one, family, labels),
-      )
-    }
-    and every family: Str {
-      @drafts.has(family) == (was.drafts.has(family) or family == one.family)
-    }
-    and every family: Str { @has_bad_line(family) == was.has_bad_line(family) }
-    and identical(@problems, was.problems)
-}
-
-spec fn Assembly.keeps_declarations(self, was: Assembly) -> Bool {
-  identical(@kinds, was.kinds)
-    and every family: Str { @kind_declared(family) == was.kind_declared(family) }
-    and every family: Str { @help_declared(family) == was.help_declared(family) }
-}
-
-spec fn Assembly.refuses(self, text: [u8], line: Int) -> Bool {
-  opaque
-
-  match parsed(text) {
-    :ignored => false
-    :malformed(_, _) => true
-    :sample(_) => placed(text, line, @kinds) is none
-    :help(name, help) => @help_declared(name) is some(first) and first != help
-    :kind(name, kind) => @kind_declared(name) is some(first) and first != kind
-  }
-}
-
-// The family is its draft's, which has no bad line and no inconsistent series.
-spec fn Assembly.may_give(self, family: Family) -> Bool {
-  draft = @drafts.get(family.name) else return false
-  kind = @kind_of(family.name)
-  not draft.has_bad_line
-    and family.help == draft.help?.value
-    and kind_of(family.metrics) == kind
-    and has_distinct_series(family.metrics)
-    and if draft.gathered.suits(kind) {
-      draft.gathered.is_consistent(kind) and every labels: Labels {
-        has_series(family.metrics, labels, draft.gathered.readings_of(labels))
-      }
-    }
-}
-
-// The problem is on a line of a draft that has an inconsistent series.
-spec fn Assembly.may_find(self, problem: Problem) -> Bool {
-  name = problem.family else return false
-  draft = @drafts.get(name) else return false
-  kind = @kind_of(name)
-  draft.gathered.has_line(problem.line)
-    and not (draft.gathered.suits(kind) and draft.gathered.is_consistent(kind))
-}
-
-// The draft became a family or has a problem, and all of its duplicates are reported.
-spec fn Draft.is_settled(self, name: Str, families: [Family], problems: [Problem]) -> Bool {
-  (@has_bad_line or blames(problems, name) or any family in families { family.name == name })
-    and every labels: Labels {
-      lists_duplicates(problems, name, @gathered.readings_of(labels))
-    }
 }

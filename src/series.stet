@@ -1,5 +1,7 @@
 // Puts the readings of one series together, and checks them against each other.
 
+part proofs/series
+
 import ./histograms { Bucket, Histogram }
 import ./kinds { Kind, Role }
 import ./problems { Reason }
@@ -86,7 +88,6 @@ pub fn Parts.value(self) -> F64 fails Inconsistent {
 
 pub fn Parts.histogram(self) -> Histogram fails Inconsistent {
   claim if all_suit(@readings, :histogram) { succeeds == is_complete(@readings, :histogram) }
-
   claim if succeeds and all_suit(@readings, :histogram) { is_histogram_of(result, @readings) }
   claim if fails error { are_located(error.faults, @readings) }
 
@@ -271,26 +272,4 @@ spec fn make_the_same_series(a: [Reading], b: [Reading]) -> Bool {
       is_histogram_of(histogram, a) == is_histogram_of(histogram, b)
     }
     and every summary: Summary { is_summary_of(summary, a) == is_summary_of(summary, b) }
-}
-
-proof fn order_of_readings_is_ignored(a: [Reading], b: [Reading]) {
-  require is_permutation(a, b)
-
-  claim make_the_same_series(a, b)
-}
-
-proof fn duplicates_are_adjacent(sorted: [Reading], readings: [Reading]) {
-  require is_permutation(sorted, readings), sorted.sorted(precedes)
-
-  claim has_duplicates(readings)
-    == any i in 1..sorted.size { not precedes(sorted[i - 1], sorted[i]) }
-}
-
-proof fn repeats_are_found(faults: [Fault], sorted: [Reading], readings: [Reading]) {
-  require sorted.sorted(precedes), keeps_ties(sorted, readings, precedes)
-  require every i in 1..sorted.size {
-    precedes(sorted[i - 1], sorted[i]) or has_duplicate_at(faults, sorted[i].line)
-  }
-
-  claim reports_duplicates(faults, readings)
 }
