@@ -48,7 +48,8 @@ test "a printed value and timestamp read back the same" (value: F64, timestamp_m
 }
 
 test "blank lines and other comments are ignored" {
-  expect parse_line(each("", " \t", "#", " # a 1", "# HELPER a b", "# type a gauge")) is :ignored
+  expect parse_line(each("", " \t", "#", " # a 1", "# HELPER a b", "# help a b", "# type a gauge"))
+    is :ignored
   expect parse_line(concat(["# ", [0xff]])) is :ignored
 }
 
@@ -90,4 +91,68 @@ test "a malformed line keeps its name, if that could be read" {
   expect parse_line("a one") is :malformed(:sample("a"), _)
   expect parse_line("# TYPE a meter") is :malformed(:family("a"), _)
   expect parse_line("a.b 1") is :malformed(:unknown, _)
+}
+
+// The alphabets are spelled out, so that they share nothing with the parser's sets.
+const label_starts = "abcdefghijklmnopqrstuvwxyzABCDEFGHIJKLMNOPQRSTUVWXYZ_"
+const digits = "0123456789"
+
+fn name_in(line: [u8]) -> Text? {
+  :sample(sample) = parse_line(line) else return none
+  sample.name
+}
+
+fn label_in(line: [u8]) -> Label? {
+  :sample(sample) = parse_line(line) else return none
+  if sample.labels.items is [only] { only } else { none }
+}
+
+test "a name can have just the bytes that NOTES.md allows, and is kept as it was written" {
+  for code in 0..256 {
+    byte = u8(code)
+    for (name, alphabet) in [
+      (concat([[byte], "x"]), label_starts.bytes + []),
+      (concat(["x", [byte], "x"]), label_starts.bytes + digits.bytes),
+    ] {
+      is_metric_name = name_in(concat([name, " 1"])) is some(found) and found.bytes == name
+      expect (name, is_metric_name) == (name, alphabet.has(byte) or byte == ':')
+
+      is_label_name =
+        label_in(concat(["a\{", name, "=''} 1"])) is some(found) and found.name.bytes == name
+      expect (name, is_label_name) == (name, alphabet.has(byte))
+    }
+  }
+}
+
+test "only four escapes are known, and only help may have others" {
+  known = Map.of_pairs([(`\\`, `\`), (`\"`, `"`), (`\'`, `'`), (`\n`, "\n")])
+  for code in 0..128 {
+    escape = `\` + "{Char(u8(code))}"
+    expect (escape, label_in("a\{b='{escape}'} 1")?.value) == (escape, known.get(escape))
+    expect parse_line("# HELP a {escape}") == :help("a", known.get(escape) else escape)
+  }
+}
+
+test "only a space or a tab is a blank" {
+  for code in 0..256 {
+    byte = u8(code)
+    expect (byte, name_in(concat([[byte], "a 1"])) == "a") == (byte, byte is ' ' | '\t')
+  }
+}
+
+test "every label that's written is read, however many there are" (values: List<Text>) {
+  prefix = each("a", "A", "_", "__")
+  items = List.filled_by(values.size + 12, i => Label {
+    name: "{prefix}{i}",
+    value: values.get(i) else "",
+  })
+
+  labels = try Labels.of(items)
+  expect sample_in("x{labels} 1").labels == labels
+}
+
+test "help is kept as it was written, to the end of its line" (text: Text) {
+  help = "x{text}{each("", " ", "\t")}"
+  written = help.replace(`\`, `\\`).replace("\n", `\n`)
+  expect parse_line("# HELP a {written}") == :help("a", help)
 }
