@@ -43,6 +43,7 @@ pub fn parse(text: [u8]) -> Report {
   spec source = Source { lines: lines_of(text), kinds: assembly.declared_kinds(lines_of(text)) }
 
   claim terminates
+  claim never panics
 
   // proved.stet says what this means for each of the rules in NOTES.md.
   claim source.has_families(result.families) and source.has_problems(result.problems)
