@@ -28,4 +28,5 @@
 - All the lines of a histogram's or a summary's series have the same timestamp, or none.
 - A counter can't be negative, but may be NaN or +Inf. A bucket's or a series' count has to be finite and not negative, but may have a fraction. Sums and quantiles' values can be anything.
 - A histogram's sum and count can't have `le`, nor a summary's `quantile`. In other types those are ordinary labels.
+- Only valid samples are compared for duplicates. If one of a pair is bad, that's what is reported. A line that two families could own is reported as just that, whatever else is wrong with it.
 - Every bad line and every duplicate is reported. A series with no duplicates reports just its first inconsistency, and missing parts aren't reported in a family that has a bad line.

@@ -60,11 +60,23 @@ demo/main.stet handles every type of family. To try it:
 NOTES.md has the finer rules. There's no limit on size, and the whole text is held in memory: a million lines take about a second and 100 to 400 MB, so limit what you read from a service that you don't trust.
 
 ## What's proved, and what's tested
-Proved, for all inputs:
-- `parse` always ends, and never panics, given enough memory.
-- The same labels in any order make equal `Labels`, with none lost, and no two series of a family have equal `Labels`.
-- Of the samples that are gathered for a series, two for the same part (its value, sum or count, or one bound or quantile) always get it refused.
+Proved of `parse`, for every text:
+- It always ends, and never panics, given enough memory.
+- You get exactly the sound families, once each. A family is sound if none of its own lines is bad and each of its series is consistent, so a problem elsewhere never costs you one. A line that two families could own counts as bad for both.
+- A family has the type and the help of its first valid TYPE and HELP lines. Each valid sample is in the series that its name and labels lead to, with its value and its timestamp, and a series has no other numbers.
+- No sample goes missing. Each line that isn't blank or a comment is in a family that you get, or has a problem of its own, or belongs to a family that a problem names.
+- The order of a line's labels doesn't change its series, and no two series of a family have equal `Labels`.
+- If two valid samples are for the same part of a series (its value, sum or count, or one bound or quantile), the later is reported as a duplicate and the family is left out.
 - Every `Histogram` has bounds that rise to +Inf, and counts that never fall and end at its total.
-- Given the declared types, a name ending in `_bucket`, `_sum` or `_count` leads to the family before that suffix only if that family's type allows it. Then it always does, unless another declared family could own the line too.
+- A name ending in `_bucket`, `_sum` or `_count` joins the family before that suffix only if that family's type allows it. Then it always does, unless another declared family could own the line too.
+- The problems name exactly the families that aren't sound, each on a line of that family. Every bad line has one, and they're in order of line.
 
-The rest is only tested: reading the lines, collecting the declarations, gathering each sample into its series, locating the problems, and keeping exactly the sound families with all of their samples. Besides examples, the tests compare 2,000 shuffled and damaged texts with a slow model.
+It's also proved that `Report.family` fails just when a problem names the family, and otherwise finds it if it's there. proved.stet states the rules from a caller's side, and src/meaning.stet defines their terms.
+
+**The proofs start from what the line parser makes of each line.** Reading a line's name, labels, numbers and help is only tested, and so is telling a malformed line from a good one. These are only tested too:
+- a problem's reason (other than being a duplicate), its column, its message, and any other line that it mentions
+- which of a family's lines gets the problem when a series is incomplete or inconsistent, and which such problems are listed
+- the order of families and of series
+- `Labels.get`, printing `Labels`, and speed
+
+Besides examples, the tests try every byte in a name, every ASCII escape, and generated labels, numbers and help. They also compare 2,000 shuffled and damaged texts with a slow model, which gives the families and each problem's line and reason. No other Prometheus parser has been compared.
