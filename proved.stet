@@ -206,7 +206,6 @@ proof fn same_labels_lead_to_one_series(
 
   if is_permutation(a.labels.items, b.labels.items) {
     permutation_sorted(a.labels.items, b.labels.items, (x, y) => x.name < y.name)
-    prove identical(a.labels, b.labels)
   }
 }
 

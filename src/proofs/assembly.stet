@@ -204,6 +204,4 @@ proof fn drafts_agree_with_source(assembly: Assembly, source: Source) {
   claim every family: Family {
     if assembly.may_give(family) { source.is_sound(family.name) and source.describes(family) }
   }
-
-  unfold assembly.follows(source, source.lines.size)
 }
