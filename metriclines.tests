@@ -203,3 +203,10 @@ test "a sample that its family's type doesn't allow is reported with the reason"
 
   expect problems_in("# TYPE a {kind}\n{sample}") == ["line 2: a: {message}"]
 }
+
+test "a HELP line whose name has labels is reported, and isn't its family's help" {
+  text = "# HELP a\{x='1'} One.\na\{x='1'} 1\na\{x='2'} 2\n"
+  expect parse(text).family("a") is some(family) and family.help is none
+  expect problems_in(text) == ["line 1, column 8: expected a metric name"]
+  expect names_in(text + "# HELP a\{x='2'} Two.") == ["a"]
+}
