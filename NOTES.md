@@ -17,7 +17,7 @@
 
 ## Other rules
 - Names are ASCII letters, digits and `_`, and don't start with a digit. A metric's may have `:` too. Prometheus 3's quoted names are refused.
-- A line whose name can't be read is reported, and rejects no family.
+- A line whose name can't be read is reported, and rejects no family. So is `# HELP a{x="1"} text`, but labels after a TYPE line's name reject the family.
 - A label's name can't be repeated in a line, and an unknown escape in its value is refused. In help, an unknown escape is kept as it was written.
 - Label values and help have to be UTF-8. CR LF, a byte order mark, blanks around tokens, a comma after the last label and a missing last newline are all accepted.
 - Values are 64-bit floats, so counts above 2^53 are rounded before they're compared. A number that's too large for one is refused, and so is hexadecimal.

@@ -35,6 +35,7 @@ pub table Mistake     | message: Str {
 }
 
 const blanks = ascii_set(" \t")
+const blanks_or_brace = ascii_set(" \t\{")
 const label_name_bytes = ascii_set_where(c => c.is_letter() or c.is_digit() or c == '_')
 const metric_name_bytes = ascii_set_where(c => label_name_bytes.has(c) or c == ':')
 const double_quoted_stops = ascii_set(`"\`)
@@ -53,7 +54,7 @@ pub fn parse_line(line: [u8]) -> Line {
   if cursor.peek() is none { return :ignored }
   if cursor.eat('#') { return parse_comment(cursor) }
 
-  name = cursor.metric_name() catch error { return :malformed(:unknown, error) }
+  name = cursor.metric_name(blanks_or_brace) catch error { return :malformed(:unknown, error) }
   :sample(cursor.sample(name) catch error { return :malformed(:sample(name), error) })
 }
 
@@ -61,7 +62,10 @@ fn parse_comment(take cursor: Cursor) -> Line {
   keyword = cursor.word()
   if keyword != "HELP" and keyword != "TYPE" { return :ignored }
 
-  name = cursor.metric_name() catch error { return :malformed(:unknown, error) }
+  // Labels after the name would pass for help. In a TYPE line they're refused as its kind, which
+  // rejects the family, so that it doesn't pass for an untyped one.
+  ends = if keyword == "HELP" { blanks } else { blanks_or_brace }
+  name = cursor.metric_name(ends) catch error { return :malformed(:unknown, error) }
   {
     if keyword == "HELP" { Line.help(name, cursor.help()) } else { Line.kind(name, cursor.kind()) }
   } catch error {
@@ -116,12 +120,13 @@ fn Cursor.timestamp(edit self) -> Int? {
   @word().to_int() else fail error_at(start, :bad_timestamp)
 }
 
-fn Cursor.metric_name(edit self) -> Str {
+// The name has to end its line, or be followed by one of `ends`.
+fn Cursor.metric_name(edit self, ends: AsciiSet) -> Str {
   start = @at
   name = @name(metric_name_bytes) else fail error_at(start, :bad_metric_name)
 
   // Otherwise "a-1" would be a sample of a, and "a.b 1" would be blamed on a.
-  if @line.get(start + name.size) is some(next) and next != '{' and not blanks.has(next) {
+  if @line.get(start + name.size) is some(next) and not ends.has(next) {
     fail error_at(start, :bad_metric_name)
   }
 
