@@ -71,12 +71,12 @@ Proved of `parse`, for every text:
 - A name ending in `_bucket`, `_sum` or `_count` joins the family before that suffix only if that family's type allows it. Then it always does, unless another declared family could own the line too.
 - The problems name exactly the families that aren't sound, each on a line of that family. Every bad line has one, and they're in order of line.
 
-It's also proved that `Report.family` fails just when a problem names the family, and otherwise finds it if it's there. proved.stet states the rules from a caller's side, and src/meaning.stet defines their terms.
+It's also proved that `Report.family` fails just when a problem names the family, with the first such problem, and otherwise finds it if it's there, and that `Labels.get` finds just the label with that name. proved.stet states the rules from a caller's side, and src/meaning.stet defines their terms.
 
 **The proofs start from what the line parser makes of each line.** Reading a line's name, labels, numbers and help is only tested, and so is telling a malformed line from a good one. These are only tested too:
 - a problem's reason (other than being a duplicate), its column, its message, and any other line that it mentions
 - which of a family's lines gets the problem when a series is incomplete or inconsistent, and which such problems are listed
 - the order of families and of series
-- `Labels.get`, printing `Labels`, and speed
+- printing `Labels`, and speed
 
 Besides examples, the tests try every byte in a name, every ASCII escape, and generated labels, numbers and help. They also compare 2,000 shuffled and damaged texts with a slow model, which gives the families and each problem's line and reason. No other Prometheus parser has been compared.

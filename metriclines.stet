@@ -63,7 +63,11 @@ pub fn Report.family(self, name: Str) -> read Family? fails Problem {
   from self
 
   claim fails == blames(@problems, name)
-  claim if fails problem { problem.family == name and @problems.has(problem) }
+  claim if fails problem {
+    problem.family == name
+      and any at, one in @problems { one == problem and not blames(@problems[..at], name) }
+  }
+
   claim if succeeds {
     if result is some(family) {
       family.name == name and any one in @families { identical(one, family) }

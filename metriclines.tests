@@ -134,6 +134,10 @@ test "looking a family up tells a rejected one from an absent one" {
   expect report.family("b") fails Problem { line: 3, .. }
 }
 
+test "a rejected family is looked up as its first problem" {
+  expect parse("a ?\nb 1\nb 2\nb ?").family("b") fails Problem { line: 3, .. }
+}
+
 test "a sample is kept whatever its value, and so is its duplicate noticed" {
   kind = each("counter", "gauge", "untyped")
   (written, value) = each(("NaN", F64.nan()), ("+Inf", F64.infinity()), ("0", 0.0))

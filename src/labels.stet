@@ -32,6 +32,9 @@ fn by_name(a: Label, b: Label) -> Bool { a.name < b.name }
 pub fn Labels.get(self, name: Str) -> Str? {
   from self
 
+  claim (result is none) == every label in @items { label.name != name }
+  claim every label in @items { label.name != name or result == label.value }
+
   label = try @items.first_where(label => label.name == name)
   label.value
 }

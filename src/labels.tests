@@ -15,6 +15,7 @@ test "a name can't be used twice, even with the same value" {
 test "a label is found by its whole name" {
   labels = try labels_of([("path", "/a"), ("code", "")])
   expect labels.get("path") == "/a" and labels.get("code") == "" and labels.get("pa") is none
+  expect labels.get("Path") is none
 }
 
 test "labels print in order of name, with their escapes" {
