@@ -1,7 +1,7 @@
 // Compares the package with a slow model. The model reads what each line of a text was meant to
 // say, and calls none of the package's code.
 
-import metriclines { Family, Mistake, Problem, Reason, Series, SyntaxError }
+import metriclines { Family, Mistake, Problem, Reason, Report, Series, SyntaxError }
 import random
 import ./texts { Line, Row, Tag, draw_lines, print_lines }
 
@@ -245,23 +245,34 @@ fn without_column(problem: Problem) -> Problem {
 
 fn without_digits(text: Str) -> Text { text.split_in(ascii_set("0123456789")).list().join("") }
 
+// Draws a text, and returns its report if the model agrees with that.
+fn checked_report(edit rng: random.Rng) -> Report {
+  lines = draw_lines(edit rng)
+  text = print_lines(lines, edit rng)
+  report = metriclines.parse(text)
+  (sound, problems) = expected(lines)
+  expect (text, report.families.map(describe_family)) == (text, sound)
+  expect (text, report.problems.map(without_column)) == (text, problems)
+  report
+}
+
 test "the families and the problems are the model's, in any order of lines and labels" {
   var rng = random.new(1), histograms = 0, rejections = 0, messages = Map<Text, Int>()
   for _ in 0..2000 {
-    lines = draw_lines(edit rng)
-    text = print_lines(lines, edit rng)
-    report = metriclines.parse(text)
-    (sound, problems) = expected(lines)
-    expect (text, report.families.map(describe_family)) == (text, sound)
-    expect (text, report.problems.map(without_column)) == (text, problems)
-
+    report = checked_report(edit rng)
     histograms += report.families.count(family => family.metrics is :histogram([_, ..]))
-    rejections += Set.of(problems.filter_map(problem => problem.family)).size
-    for problem in problems { messages.increment(without_digits("{problem.reason}")) }
+    rejections += Set.of(report.problems.filter_map(problem => problem.family)).size
+    for problem in report.problems { messages.increment(without_digits("{problem.reason}")) }
   }
 
   // Otherwise the texts would be too easy, or too broken, to show much. Each message that
   // they can lead to has to come up.
   expect histograms > 300 and rejections > 300
   expect messages.size == 26 and messages.all((_, times) => times >= 10)
+}
+
+// This gives `stet test --for` new texts.
+test "they're the model's for any seed" (seed: u64) {
+  var rng = random.new(seed)
+  _ = checked_report(edit rng)
 }
