@@ -57,7 +57,7 @@ demo/main.stet handles every type of family. To try it:
 - Each series of a summary `x` needs `x_sum` and `x_count`, and may have `x` lines with a `quantile` label from 0 to 1.
 - No other suffix joins a family. Beside a gauge `x`, `x_count` is a family of its own.
 
-NOTES.md has the finer rules. There's no limit on size, and the whole text is held in memory: a million lines take about a second and 100 to 400 MB, so limit what you read from a service that you don't trust.
+NOTES.md has the finer rules. There's no limit on size, and the whole text is held in memory: a million lines take about a second and 100 to 400 MB, or 800 MB with five labels each. Very short lines take some 60 times their size, so limit what you read from a service that you don't trust. Each call of `family(name)` searches the whole report, so to visit every family, loop over `families`.
 
 ## What's proved, and what's tested
 Proved of `parse`, for every text:
@@ -74,9 +74,9 @@ Proved of `parse`, for every text:
 It's also proved that `Report.family` fails just when a problem names the family, with the first such problem, and otherwise finds it if it's there, and that `Labels.get` finds just the label with that name. proved.stet states the rules from a caller's side, and src/meaning.stet defines their terms.
 
 **The proofs start from what the line parser makes of each line.** Reading a line's name, labels, numbers and help is only tested, and so is telling a malformed line from a good one. These are only tested too:
-- a problem's reason (other than being a duplicate), its column, its message, and any other line that it mentions
+- a problem's reason, its column, its message, and any other line that it mentions. Every duplicate is proved to be called one, but that nothing else is called one is only tested.
 - which of a family's lines gets the problem when a series is incomplete or inconsistent, and which such problems are listed
 - the order of families and of series
 - printing `Labels`, and speed
 
-Besides examples, the tests try every byte in a name, every ASCII escape, and generated labels, numbers and help. They also compare 2,000 shuffled and damaged texts with a slow model, which gives the families and each problem's line and reason. No other Prometheus parser has been compared.
+Besides examples, the tests try every byte in a name, every ASCII escape, and generated labels, numbers and help. They compare the line parser with a slow grammar, on lines with any one byte added, changed or lost. They also compare 2,000 shuffled and damaged texts with a slow model, which gives the families and each problem's line and reason. No other Prometheus parser has been compared.
