@@ -9,15 +9,19 @@ pub type Histogram {
   pub readonly count: F64,
 }
   claim bounds_rise(@buckets) and counts_never_fall(@buckets) and ends_at(@buckets, @count)
+  claim counts_are_valid(@buckets)
 
 Histogram is Equal
 
-internal type Flaw = falls_at(index: Size) | no_infinite_bucket | wrong_total
+internal type Flaw = falls_at(index: Size) | no_infinite_bucket | wrong_total | bad_count
 
 internal fn Histogram.of(take buckets: List<Bucket>, sum: F64, count: F64) -> Histogram fails Flaw {
   proved require bounds_rise(buckets)
 
-  claim succeeds == (counts_never_fall(old buckets) and ends_at(old buckets, count))
+  claim succeeds
+    == (counts_never_fall(old buckets)
+      and ends_at(old buckets, count)
+      and counts_are_valid(old buckets))
   claim if succeeds {
     identical(result.buckets, old buckets)
       and identical(result.sum, sum)
@@ -32,6 +36,7 @@ internal fn Histogram.of(take buckets: List<Bucket>, sum: F64, count: F64) -> Hi
   last = buckets.last() else fail :no_infinite_bucket
   if last.bound != F64.infinity() { fail :no_infinite_bucket }
   if last.count != count { fail :wrong_total }
+  if not buckets.all(bucket => 0.0 <= bucket.count < F64.infinity()) { fail :bad_count }
   Histogram { buckets, sum, count }
 }
 
@@ -41,6 +46,10 @@ spec fn bounds_rise(buckets: [Bucket]) -> Bool {
 
 spec fn counts_never_fall(buckets: [Bucket]) -> Bool {
   every i in 1..buckets.size { buckets[i - 1].count <= buckets[i].count }
+}
+
+spec fn counts_are_valid(buckets: [Bucket]) -> Bool {
+  every bucket in buckets { bucket.count.is_finite() and bucket.count >= 0.0 }
 }
 
 spec fn ends_at(buckets: [Bucket], total: F64) -> Bool {

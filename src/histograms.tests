@@ -23,3 +23,8 @@ test "the last bucket is infinite, and holds the total" {
   expect Histogram.of([Bucket { bound: 1.0, count: 2.0 }], 0.0, 2.0) fails :no_infinite_bucket
   expect Histogram.of(buckets_of([1.0, 2.0]), 0.0, each(1.0, 3.0, F64.nan())) fails :wrong_total
 }
+
+test "a count can't be negative or infinite" {
+  expect Histogram.of(buckets_of([-1.0, 2.0]), 0.0, 2.0) fails :bad_count
+  expect Histogram.of(buckets_of([1.0, F64.infinity()]), 0.0, F64.infinity()) fails :bad_count
+}

@@ -17,7 +17,8 @@ pub fn interpret(take sample: Sample, line: Int, kind: Kind, role: Role) -> (Lab
 
   proved require allows(kind, role)
 
-  claim succeeds == (has_valid_level(written, kind, role) and has_valid_value(written, kind, role))
+  claim succeeds
+    == (has_valid_level(written, kind, role) and is_valid_value(written.value, kind, role))
 
   // The series has all of the sample's other labels, and no more.
   claim if succeeds {
@@ -76,7 +77,9 @@ fn check_value(value: F64, kind: Kind, role: Role) fails Reason {
 
 // True of every reading that interpret makes for a family of this kind.
 pub spec fn suits(reading: Reading, kind: Kind) -> Bool {
-  allows(kind, reading.role) and (reading.role is :bucket | :quantile or reading.level == 0.0)
+  allows(kind, reading.role)
+    and (reading.role is :bucket | :quantile or reading.level == 0.0)
+    and is_valid_value(reading.value, kind, reading.role)
 }
 
 // The rules for one sample, written apart from the code that they check.
@@ -97,10 +100,10 @@ spec fn has_valid_level(sample: Sample, kind: Kind, role: Role) -> Bool {
   }
 }
 
-spec fn has_valid_value(sample: Sample, kind: Kind, role: Role) -> Bool {
+spec fn is_valid_value(value: F64, kind: Kind, role: Role) -> Bool {
   match role {
-    :bucket | :count => 0.0 <= sample.value < F64.infinity()
-    :value => kind != :counter or sample.value >= 0.0 or sample.value.is_nan()
+    :bucket | :count => 0.0 <= value < F64.infinity()
+    :value => kind != :counter or value >= 0.0 or value.is_nan()
     :quantile | :sum => true
   }
 }

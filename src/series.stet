@@ -100,6 +100,7 @@ pub fn Parts.histogram(self) -> Histogram fails Inconsistent {
       :falls_at(i) => fault_at(readings[i].line, :falling_count(readings[i - 1].line))
       :no_infinite_bucket => fault_at(@line, :missing(:bucket))
       :wrong_total => fault_at(count.line, :wrong_total(readings[readings.size - 1].line))
+      :bad_count => fault_at(@line, :bad_count)  // interpret has already refused such a line.
     }
   }
 }
