@@ -7,6 +7,7 @@ pub module
 must not panic
 
 import ./src/assembly
+import ./src/estimates
 import ./src/families
 import ./src/histograms
 import ./src/kinds
@@ -31,6 +32,9 @@ pub type Reason = problems.Reason
 pub type Role = kinds.Role
 pub type SyntaxError = lines.SyntaxError
 pub type Mistake = lines.Mistake
+
+pub type Estimate = estimates.Estimate
+pub type BadRank = estimates.BadRank
 
 // The sound families, in the order that they first appear, and the problems, in order of line. A
 // family that has a problem is left out whole.
@@ -78,4 +82,10 @@ pub fn Report.family(self, name: Str) -> read Family? fails Problem {
 
   if @problems.first_where(problem => problem.family == name) is some(problem) { fail problem }
   @families.first_where(family => family.name == name)
+}
+
+// Estimates the value at a rank from 0 to 1, such as 0.99 for the 99th percentile. Returns none if
+// the histogram has no observations, or no finite bound.
+pub fn estimate(histogram: Histogram, rank: F64) -> Estimate? fails BadRank {
+  estimates.estimate(histogram, rank)
 }
