@@ -16,6 +16,7 @@ import ./src/lines
 import ./src/meaning { Source }
 import ./src/problems { blames }
 import ./src/series
+import ./src/totals as adding
 
 pub type Family = families.Family
 pub type Metrics = families.Metrics
@@ -33,6 +34,8 @@ pub type Role = kinds.Role
 pub type SyntaxError = lines.SyntaxError
 pub type Mistake = lines.Mistake
 
+pub type BadTotal = adding.BadTotal
+pub type Obstacle = adding.Obstacle
 pub type Estimate = estimates.Estimate
 pub type BadRank = estimates.BadRank
 
@@ -82,6 +85,11 @@ pub fn Report.family(self, name: Str) -> read Family? fails Problem {
 
   if @problems.first_where(problem => problem.family == name) is some(problem) { fail problem }
   @families.first_where(family => family.name == name)
+}
+
+// Adds up the series that agree on the labels with these names, and drops their other labels.
+pub fn totals(family: Family, kept: [Str]) -> Family fails BadTotal {
+  adding.totals(family, Set.of(kept))
 }
 
 // Estimates the value at a rank from 0 to 1, such as 0.99 for the 99th percentile. Returns none if

@@ -40,6 +40,28 @@ internal fn Histogram.of(take buckets: List<Bucket>, sum: F64, count: F64) -> Hi
   Histogram { buckets, sum, count }
 }
 
+internal fn Histogram.has_bounds_of(self, other: Histogram) -> Bool {
+  @buckets.size == other.buckets.size
+    and every i, bucket in @buckets { bucket.bound == other.buckets[i].bound }
+}
+
+// Applies the operation to each pair of buckets, to the sums and to the counts. Returns none if the
+// counts that come out aren't a histogram's.
+internal fn Histogram.combine(
+  self,
+  other: Histogram,
+  operation: fn(F64, F64) -> F64,
+) -> Histogram? {
+  proved require @has_bounds_of(other)
+
+  buckets = List.filled_by(@buckets.size, i => Bucket {
+    bound: @buckets[i].bound,
+    count: operation(@buckets[i].count, other.buckets[i].count),
+  })
+
+  Histogram.of(buckets, operation(@sum, other.sum), operation(@count, other.count)) catch _ { none }
+}
+
 spec fn bounds_rise(buckets: [Bucket]) -> Bool {
   every i in 1..buckets.size { buckets[i - 1].bound < buckets[i].bound }
 }

@@ -49,6 +49,11 @@ pub fn Labels.remove(edit self, name: Str) -> Text? {
   @items.remove(at).value
 }
 
+// Returns just the labels that have one of these names.
+internal fn Labels.only(self, names: Set<Str>) -> Labels {
+  Labels { items: @items.filter(label => names.has(label.name)) }
+}
+
 // Prints the labels as they'd appear in a line, as in {code="200",path="/a"}.
 Labels is Shown {
   fn text(self) -> Text {

@@ -1,6 +1,6 @@
 // Writes small reports for the tests of changes, totals and estimates.
 
-import metriclines { Histogram, Report }
+import metriclines { Family, Histogram, Report, Summary }
 
 // The lines of one series of a histogram. Its buckets are written as in "1: 5, +Inf: 8".
 pub fn histogram_lines(name: Str, labels: Str, buckets: Str, sum: F64) -> Text {
@@ -24,4 +24,24 @@ pub fn histogram_of(buckets: Str) -> Histogram {
   report = sound_report([histogram_lines("h", "", buckets, 0.0)])
   :histogram([one]) = report.families[0].metrics else panic("not one histogram")
   one.value
+}
+
+// Each series as its labels and its numbers, as in `{path="/a"} 1: 5, +Inf: 8, sum 20`.
+pub fn listed(family: Family) -> List<Text> {
+  match family.metrics {
+    :counter(all) | :gauge(all) | :untyped(all) => all.map(one => "{one.labels} {one.value}")
+    :histogram(all) => all.map(one => "{one.labels} {histogram_text(one.value)}")
+    :summary(all) => all.map(one => "{one.labels} {summary_text(one.value)}")
+  }
+}
+
+fn histogram_text(histogram: Histogram) -> Text {
+  expect histogram.buckets.last()?.count == histogram.count
+  buckets = histogram.buckets.map(bucket => "{bucket.bound}: {bucket.count}, ")
+  "{buckets.join("").replace("Infinity:", "+Inf:")}sum {histogram.sum}"
+}
+
+fn summary_text(summary: Summary) -> Text {
+  quantiles = summary.quantiles.map(quantile => "{quantile.rank} at {quantile.value}, ")
+  "{quantiles.join("")}sum {summary.sum}, count {summary.count}"
 }
