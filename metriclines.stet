@@ -1,5 +1,6 @@
 // Parses monitoring lines such as `requests_total{path='/a'} 17`, and reassembles them into typed
-// counters, gauges, histograms and summaries.
+// counters, gauges, histograms and summaries. It then says what happened between two reports, adds
+// up series, and estimates quantiles.
 
 pub module
 
@@ -7,6 +8,8 @@ pub module
 must not panic
 
 import ./src/assembly
+import ./src/changes
+import ./src/differences
 import ./src/estimates
 import ./src/families
 import ./src/histograms
@@ -34,6 +37,10 @@ pub type Role = kinds.Role
 pub type SyntaxError = lines.SyntaxError
 pub type Mistake = lines.Mistake
 
+pub type Change = changes.Change
+pub type SeriesId = changes.SeriesId
+pub type Omission = changes.Omission
+pub type Cause = differences.Cause
 pub type BadTotal = adding.BadTotal
 pub type Obstacle = adding.Obstacle
 pub type Estimate = estimates.Estimate
@@ -85,6 +92,21 @@ pub fn Report.family(self, name: Str) -> read Family? fails Problem {
 
   if @problems.first_where(problem => problem.family == name) is some(problem) { fail problem }
   @families.first_where(family => family.name == name)
+}
+
+// Says what happened between two reports from the same service. Whatever can't be compared is in
+// the result's left_out.
+pub fn change_between(earlier: Report, later: Report) -> Change {
+  changes.between(earlier.families, later.families, earlier.rejected().union(later.rejected()))
+}
+
+fn Report.rejected(self) -> Set<Str> {
+  var names = Set<Str>()
+  for problem in @problems {
+    if problem.family is some(name) { names.add(name) }
+  }
+
+  names
 }
 
 // Adds up the series that agree on the labels with these names, and drops their other labels.

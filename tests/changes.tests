@@ -1,0 +1,158 @@
+import metriclines { Change, Omission, Report, SeriesId, change_between, estimate, parse, totals }
+import ./scrapes { histogram_lines, listed, sound_report }
+
+fn named(series: Set<SeriesId>) -> List<Text> { series.map(one => "{one.family}{one.labels}") }
+
+fn omitted(change: Change) -> List<Text> {
+  change.left_out.map(one => {
+    labels = if one.labels is some(all) { "{all}" } else { "" }
+    "{one.family}{labels} {one.cause.name}"
+  })
+}
+
+test "counters and a gauge" {
+  earlier = sound_report([
+    "# TYPE req counter",
+    `req{path="/a",code="200"} 100`,
+    `req{path="/b",code="200"} 50`,
+    `req{path="/c",code="200"} 7`,
+    "# TYPE workers gauge\nworkers 9",
+  ])
+
+  later = sound_report([
+    "# TYPE req counter",
+    `req{code="200",path="/a"} 130`,
+    `req{path="/b",code="200"} 4`,
+    `req{path="/a",code="500"} 2`,
+    "# TYPE workers gauge\nworkers 3",
+  ])
+
+  change = change_between(earlier, later)
+  [requests, workers] = change.families else panic("not two families")
+  expect listed(requests)
+    == [`{code="200",path="/a"} 30`, `{code="200",path="/b"} 4`, `{code="500",path="/a"} 2`]
+
+  expect listed(workers) == ["\{} 3"]
+  expect named(change.restarted) == [`req{code="200",path="/b"}`]
+  expect named(change.new) == [`req{code="500",path="/a"}`]
+  expect omitted(change) == [`req{code="200",path="/c"} gone`]
+  expect listed(totals(requests, ["path"])) == [`{path="/a"} 32`, `{path="/b"} 4`]
+  expect listed(totals(requests, [])) == ["\{} 36"]
+
+  :counter(all) = requests.metrics else panic("not a counter")
+  expect all.map(one => change.restarted.has(SeriesId { family: "req", labels: one.labels }))
+    == [false, true, false]
+}
+
+test "from two scrapes to a percentile" {
+  earlier = sound_report([
+    histogram_lines("lat", "path='/a'", "1: 10, 2: 20, 4: 30, +Inf: 30", 50.0),
+    histogram_lines("lat", "path='/b'", "1: 5, 2: 5, 4: 5, +Inf: 5", 2.0),
+  ])
+
+  later = sound_report([
+    histogram_lines("lat", "path='/a'", "1.0: 14, 2: 28, 4: 40, +Inf: 40", 66.0),
+    histogram_lines("lat", "path='/b'", "1.0: 5, 2: 9, 4: 10, +Inf: 11", 22.0),
+  ])
+
+  [latency] = change_between(earlier, later).families else panic("not one family")
+  expect listed(latency) == [
+    `{path="/a"} 1: 4, 2: 8, 4: 10, +Inf: 10, sum 16`,
+    `{path="/b"} 1: 0, 2: 4, 4: 5, +Inf: 6, sum 20`,
+  ]
+
+  total = totals(latency, [])
+  expect listed(total) == ["\{} 1: 4, 2: 12, 4: 15, +Inf: 16, sum 36"]
+  expect total.metrics is :histogram([one])
+    and estimate(one.value, 0.99) == metriclines.Estimate { value: 4.0, is_lower_limit: true }
+}
+
+test "restarts in a histogram" {
+  earlier = sound_report([histogram_lines("h", "", "1: 2, +Inf: 10", 40.0)])
+  jumped = change_between(earlier, sound_report([histogram_lines("h", "", "1: 9, +Inf: 12", 45.0)]))
+  expect jumped.families.map(listed) == [["\{} 1: 9, +Inf: 12, sum 45"]]
+  expect named(jumped.restarted) == ["h\{}"]
+
+  steady = change_between(earlier, sound_report([histogram_lines("h", "", "1: 5, +Inf: 13", 34.0)]))
+  expect steady.families.map(listed) == [["\{} 1: 3, +Inf: 3, sum -6"]]
+  expect steady.restarted.is_empty()
+}
+
+fn summaries(quantile: Int, first: (Int, Int), second: (Int, Int)) -> Report {
+  sound_report([
+    "# TYPE rpc summary\nrpc\{a='1',quantile='0.5'} {quantile}",
+    "rpc_sum\{a='1'} {first.0}\nrpc_count\{a='1'} {first.1}",
+    "rpc_sum\{a='2'} {second.0}\nrpc_count\{a='2'} {second.1}",
+  ])
+}
+
+test "a summary" {
+  change = change_between(summaries(7, (100, 10), (80, 8)), summaries(3, (130, 16), (90, 5)))
+  [rpc] = change.families else panic("not one family")
+  expect listed(rpc) == [`{a="1"} 0.5 at 3, sum 30, count 6`, `{a="2"} sum 90, count 5`]
+  expect named(change.restarted) == [`rpc{a="2"}`]
+  expect listed(totals(rpc, [])) == ["\{} sum 120, count 11"]
+}
+
+fn counter(name: Str, value: Int) -> Text { "# TYPE {name} counter\n{name} {value}\n" }
+
+test "families that are left out" {
+  earlier = counter("a", 5)
+    + "a 5\n# TYPE b gauge\nb 1\n"
+    + counter("c", 1)
+    + counter("d", 1)
+    + counter("e", 1)
+  later = counter("a", 9) + counter("b", 2) + counter("c", -1) + counter("d", 4)
+  change = change_between(parse(earlier), parse(later))
+  expect change.families is [only] and only.name == "d" and listed(only) == ["\{} 3"]
+  expect omitted(change) == ["a rejected", "c rejected", "b other_type", "e\{} gone"]
+  expect change.new.is_empty() and change.restarted.is_empty()
+}
+
+test "a rejected family is listed once, and a line with no name rejects none" {
+  broken = "a x\na y\n? 1"
+  (earlier, later) = each((broken, broken), (broken, ""), ("", broken))
+  expect change_between(parse(earlier), parse(later)).left_out
+    == [Omission { family: "a", labels: none, cause: :rejected }]
+}
+
+test "series that are left out" {
+  earlier = sound_report([
+    "# TYPE n counter\nn\{k='1'} 5 2000\nn\{k='2'} NaN\nn\{k='3'} 5 2000",
+    histogram_lines("h", "", "1: 1, +Inf: 2", 3.0),
+  ])
+
+  later = sound_report([
+    "# TYPE n counter\nn\{k='1'} 2 1000\nn\{k='2'} 8\nn\{k='3'} 6\nn\{k='4'} +Inf",
+    histogram_lines("h", "", "2: 3, +Inf: 4", 5.0),
+  ])
+
+  change = change_between(earlier, later)
+  expect change.families.map(family => (family.name, listed(family)))
+    == [("n", [`{k="3"} 1`]), ("h", [])]
+
+  expect change.new.is_empty() and change.restarted.is_empty()
+  expect change.left_out.map(one => "{one}") == [
+    `n{k="1"}: this series' timestamp went back`,
+    `n{k="2"}: this counter is NaN or infinite in one of the reports`,
+    `n{k="4"}: this counter is NaN or infinite in one of the reports`,
+    `h{}: this histogram's bounds differ between the reports`,
+  ]
+}
+
+test "the other causes print too" {
+  change = change_between(parse("a x\nb 1\n# TYPE c counter\nc NaN"), parse("# TYPE b gauge"))
+  expect change.left_out.map(one => "{one}") == [
+    "a: one of the reports rejected this family",
+    "b: this family's type differs between the reports",
+    "c\{}: the later report doesn't have this series",
+  ]
+}
+
+test "the order, the help, the lines and the timestamps are the later report's" {
+  earlier = "# HELP a Old.\n# TYPE a counter\na\{k='1'} 0 5\na\{k='2'} 0 5\nb 1\n# TYPE c gauge"
+  later =
+    parse("b 2 7\n# HELP b New.\n# TYPE d summary\na\{k='2'} 3 9\na\{k='1'} 4\n# TYPE a counter")
+  expect change_between(parse(earlier), later)
+    == Change { families: later.families, new: Set(), restarted: Set(), left_out: [] }
+}
