@@ -37,3 +37,30 @@ test "many duplicates" {
   problems = metriclines.parse("a 1\n".repeat(size)).problems
   expect problems.size == size - 1 and problems.all(problem => problem.reason == :duplicate(1))
 }
+
+// A quarter of the families are rejected, and another quarter are renamed.
+test "a change between many families" {
+  earlier = metriclines.parse(shuffled("\n", i => "a{i} {if i % 4 == 0 { "?" } else { "1" }}"))
+  later = metriclines.parse(shuffled("\n", i => "{if i % 4 == 1 { "b" } else { "a" }}{i} 2"))
+  change = metriclines.change_between(earlier, later)
+  expect change.families.size == size / 4 * 3
+  expect change.new.size == size / 4 and change.left_out.size == size / 2
+}
+
+test "a change between many series, and its totals" {
+  earlier = metriclines.parse("# TYPE a counter\n" + shuffled("\n", i => "a\{b='{i}'} {i % 2 * 9}"))
+  later = metriclines.parse("# TYPE a counter\n" + shuffled("\n", i => "a\{b='{i + size / 2}'} 1"))
+  change = metriclines.change_between(earlier, later)
+  expect change.new.size == size / 2 and change.restarted.size == size / 4
+  expect change.left_out.size == size / 2
+
+  family = try change.families.first()
+  expect metriclines.totals(family, ["b"]) == family
+  expect metriclines.totals(family, []).metrics is :counter([one]) and one.value == F64(size)
+}
+
+test "totals that keep many labels" {
+  family = try metriclines.parse("a\{{shuffled(",", i => "b{i}='c'")}} 1").families.first()
+  names = List.filled_by(size, i => "b{i}")
+  expect metriclines.totals(family, names) == family
+}
