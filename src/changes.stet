@@ -2,7 +2,7 @@
 
 import ./differences { Cause, Outcome, of_counter, of_gauge, of_histogram, of_summary, outcome_of }
 import ./families { Family, Metrics, Series }
-import ./labels { Labels }
+import ./labels { Label, Labels }
 
 // The families have the later report's order, help, lines and timestamps. The series that are new
 // or have restarted are among them, with their later numbers.
@@ -29,12 +29,12 @@ pub fn between(earlier: [Family], later: [Family], rejected: Set<Str>) -> Change
   var change = Change { families: [], new: Set(), restarted: Set(), left_out: [] }
   for name in rejected { change.leave_out(name, none, :rejected) }
 
-  earlier_at = positions(earlier, family => family.name)
+  in_earlier = by_name(earlier)
   for family in later {
     name = family.name
     if rejected.has(name) { continue }
-    before = if earlier_at.get(name) is some(at) {
-      earlier[at].metrics
+    before = if in_earlier.get(name) is some(found) {
+      found.metrics
     } else {
       emptied(family.metrics)
     }
@@ -44,9 +44,9 @@ pub fn between(earlier: [Family], later: [Family], rejected: Set<Str>) -> Change
     }
   }
 
-  later_at = positions(later, family => family.name)
+  in_later = by_name(later)
   for family in earlier {
-    if rejected.has(family.name) or later_at.has(family.name) { continue }
+    if rejected.has(family.name) or in_later.has(family.name) { continue }
     _ = change.compare(family.name, family.metrics, emptied(family.metrics))
   }
 
@@ -88,10 +88,9 @@ fn Change.compare_series<T: Owned + Copy>(
   rule: fn(read T?, T) -> Outcome<T>,
 ) -> List<Series<T>> {
   var given = List<Series<T>>()
-  earlier_at = positions(earlier, one => one.labels)
+  var unmatched = by_labels(earlier)
   for one in later {
-    before = if earlier_at.get(one.labels) is some(at) { earlier.get(at) } else { none }
-    match outcome_of(before, one, rule) {
+    match outcome_of(unmatched.swap_remove(one.labels.items), one, rule) {
       :continued(value) => given.push(Series { ..one, value })
       :new => {
         @new.put(SeriesId { family, labels: one.labels })
@@ -105,9 +104,8 @@ fn Change.compare_series<T: Owned + Copy>(
     }
   }
 
-  later_at = positions(later, one => one.labels)
   for one in earlier {
-    if not later_at.has(one.labels) { @leave_out(family, one.labels, :gone) }
+    if unmatched.has(one.labels.items) { @leave_out(family, one.labels, :gone) }
   }
 
   given
@@ -117,8 +115,15 @@ fn Change.leave_out(edit self, family: Str, take labels: Labels?, cause: Cause) 
   @left_out.push(Omission { family, labels, cause })
 }
 
-fn positions<T, K: Key + Owned>(items: [T], key_of: fn(T) -> K) -> Map<K, Size> {
-  var found = Map<K, Size>()
-  for at, item in items { found.put(key_of(item), at) }
-  found
+fn by_name(families: [Family]) -> Map<Str, read Family> {
+  var index = Map<Str, read Family>()
+  for family in families { index.put(family.name, family) }
+  index
+}
+
+// This only borrows, since copying labels takes about as long as parsing them did.
+fn by_labels<T: Owned>(series: [Series<T>]) -> Map<[Label], read Series<T>> {
+  var index = Map<[Label], read Series<T>>()
+  for one in series { index.put(one.labels.items, one) }
+  index
 }
