@@ -1,5 +1,7 @@
 // Estimates a quantile from a histogram's buckets.
 
+part proofs/estimates
+
 import ./histograms { Bucket, Histogram }
 
 // If the rank falls in the +Inf bucket, all that's known is that the quantile is above the value.
@@ -11,12 +13,31 @@ BadRank is Shown {
   fn text(self) -> Text { "a rank has to be from 0 to 1, and not {@rank}" }
 }
 
+// What's below the first bucket.
+const floor = Bucket { bound: -F64.infinity(), count: 0.0 }
+
 pub fn estimate(histogram: Histogram, rank: F64) -> Estimate? fails BadRank {
+  claim fails == (rank < 0.0 or rank > 1.0 or rank.is_nan())
+  claim if succeeds {
+    (result is none)
+      == (histogram.count == 0.0
+        or every bucket in histogram.buckets { not bucket.bound.is_finite() })
+  }
+
+  claim if succeeds and result is some(found) {
+    any at in 0..histogram.buckets.size {
+      holds_rank(histogram, at, rank)
+        and is_within(found, histogram.buckets, at)
+        and is_interpolated(found, histogram, at, rank)
+    }
+  }
+
   // This is written with `not` so that a NaN is refused too.
   if not (0.0 <= rank <= 1.0) { fail BadRank { rank } }
 
   buckets = histogram.buckets
   target = rank * histogram.count
+  proof product_is_at_most(rank, histogram.count)
 
   // The last bucket holds the total, so one is found unless that's zero.
   at = try buckets.find_where(bucket => bucket.count > 0.0 and bucket.count >= target)
@@ -25,13 +46,19 @@ pub fn estimate(histogram: Histogram, rank: F64) -> Estimate? fails BadRank {
     return Estimate { value: highest.bound, is_lower_limit: true }
   }
 
-  below = if at > 0 { buckets[at - 1] } else { Bucket { bound: -F64.infinity(), count: 0.0 } }
+  below = buckets.get(at - 1) else floor
   Estimate { value: value_at(target, below, buckets[at]), is_lower_limit: false }
 }
 
 // Where the cumulative count reaches the target, if the bucket's own observations are evenly
 // spread.
 fn value_at(target: F64, below: Bucket, bucket: Bucket) -> F64 {
+  proved require is_between(target, below, bucket)
+
+  claim below.bound <= result <= bucket.bound
+  claim below.bound.is_finite() or result >= min(bucket.bound, 0.0)
+
+  proof share_is_a_fraction(target, below.count, bucket.count)
   if not below.bound.is_finite() and bucket.bound <= 0.0 { return bucket.bound }
   start = if below.bound.is_finite() { below.bound } else { 0.0 }
   interpolate(start, bucket.bound, (target - below.count) / (bucket.count - below.count))
@@ -40,8 +67,53 @@ fn value_at(target: F64, below: Bucket, bucket: Bucket) -> F64 {
 // Neither formula would do alone. The first can fall by a rounding as the share rises, unless the
 // ends have opposite signs, and it's just then that the second's width can overflow.
 fn interpolate(low: F64, high: F64, share: F64) -> F64 {
+  proved require low.is_finite() and high.is_finite() and low < high and 0.0 <= share <= 1.0
+
+  claim low <= result <= high
+
   if low < 0.0 < high { return (1.0 - share) * low + share * high }
 
   // The width is rounded, so adding all of it could miss high, on either side.
   if share == 1.0 { high } else { min(low + share * (high - low), high) }
+}
+
+// This is the lowest bucket that reaches the rank.
+pub spec fn holds_rank(histogram: Histogram, at: Int, rank: F64) -> Bool {
+  histogram.buckets.get(at) is some(bucket)
+    and reaches(bucket, rank, histogram.count)
+    and every i in 0..at { not reaches(histogram.buckets[i], rank, histogram.count) }
+}
+
+spec fn reaches(bucket: Bucket, rank: F64, total: F64) -> Bool {
+  bucket.count > 0.0 and bucket.count >= rank * total
+}
+
+// The estimate is between the bucket's bound and the one below, and is marked if there's no top.
+pub spec fn is_within(found: Estimate, buckets: [Bucket], at: Int) -> Bool {
+  bucket = buckets.get(at) else return false
+  low = buckets.get(at - 1)?.bound else -F64.infinity()
+  low <= found.value <= bucket.bound
+    and found.is_lower_limit == (bucket.bound == F64.infinity())
+    and (if found.is_lower_limit { found.value == low })
+    and (if not low.is_finite() { found.value >= min(bucket.bound, 0.0) })
+}
+
+pub proof fn never_falls(histogram: Histogram, lower: F64, higher: F64) {
+  require 0.0 <= lower <= higher <= 1.0
+
+  claim if estimate(histogram, lower) is some(a) and estimate(histogram, higher) is some(b) {
+    a.value <= b.value
+  }
+
+  if estimate(histogram, lower) is some(a) and estimate(histogram, higher) is some(b) {
+    prove every i in 0..histogram.buckets.size {
+      every j in 0..histogram.buckets.size {
+        if is_found_at(a, histogram, i, lower) and is_found_at(b, histogram, j, higher) {
+          a.value <= b.value
+        }
+      }
+    } by {
+      found_in_order(histogram, a, b, i, j, lower, higher)
+    }
+  }
 }
