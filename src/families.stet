@@ -176,6 +176,12 @@ pub spec fn Gathered.is_explained_by(self, faults: [Fault]) -> Bool {
     and every fault in faults { @has_line(fault.line) }
 }
 
+pub spec fn has_no_negative_counter(metrics: Metrics) -> Bool {
+  if metrics is :counter(all) {
+    every one in all { not (one.value < 0.0) }
+  }
+}
+
 pub spec fn kind_of(metrics: Metrics) -> Kind {
   match metrics {
     :counter(_) => :counter

@@ -1,7 +1,9 @@
 // Adds up the series of a family that agree on some of their labels.
 
-import ./families { Family, Metrics, Series }
-import ./histograms { Histogram }
+part proofs/totals
+
+import ./families { Family, Metrics, Series, has_no_negative_counter, kind_of }
+import ./histograms { Histogram, no_range_is_negative }
 import ./labels { Labels }
 import ./series { Summary }
 
@@ -18,13 +20,21 @@ BadTotal is Shown {
 }
 
 pub fn totals(family: Family, kept: Set<Str>) -> Family fails BadTotal {
+  claim succeeds or family.metrics is :histogram(_) | :summary(_)
+  claim if succeeds { kind_of(result.metrics) == kind_of(family.metrics) }
+  claim if succeeds and has_no_negative_counter(family.metrics) {
+    has_no_negative_counter(result.metrics)
+  }
+
+  proof if family.metrics is :counter(all) { no_total_is_negative(all, kept) }
+
   name = family.name
   metrics: Metrics = match family.metrics {
-    :counter(all) => :counter(add_up(name, all, kept, (a, b) => a + b))
-    :gauge(all) => :gauge(add_up(name, all, kept, (a, b) => a + b))
+    :counter(all) => :counter(add_up(name, all, kept, add_values))
+    :gauge(all) => :gauge(add_up(name, all, kept, add_values))
     :histogram(all) => :histogram(add_up(name, all, kept, add_histograms))
     :summary(all) => :summary(add_up(name, all.map(without_quantiles), kept, add_summaries))
-    :untyped(all) => :untyped(add_up(name, all, kept, (a, b) => a + b))
+    :untyped(all) => :untyped(add_up(name, all, kept, add_values))
   }
 
   Family { name, help: family.help, metrics }
@@ -36,8 +46,20 @@ fn add_up<T: Owned + Copy>(
   kept: Set<Str>,
   add: fn(T, T) -> T fails Obstacle,
 ) -> List<Series<T>> fails BadTotal {
+  claim if succeeds {
+    every total in result { is_total(total.value, series, kept, total.labels, add) }
+  }
+
   var by_labels = Map<Labels, Series<T>>()
-  for one in series {
+  for at, one in series {
+    invariant every labels: Labels {
+      if by_labels.get(labels) is some(total) {
+        total.labels == labels and is_total(total.value, series[..at], kept, labels, add)
+      } else {
+        total_of(series[..at], kept, labels, add) is none
+      }
+    }
+
     labels = one.labels.only(kept)
     if edit by_labels.get(labels) is some(total) {
       total.value = add(total.value, one.value) catch obstacle {
@@ -51,8 +73,13 @@ fn add_up<T: Owned + Copy>(
   by_labels.values()
 }
 
+fn add_values(a: F64, b: F64) -> F64 { a + b }
+
 fn add_histograms(a: Histogram, b: Histogram) -> Histogram fails Obstacle {
+  claim succeeds == (a.has_bounds_of(b) and (a.count + b.count).is_finite())
+
   if not a.has_bounds_of(b) { fail :other_bounds }
+  proof counts_add_up(a, b)
   a.combine(b, (x, y) => x + y) else fail :infinite_count
 }
 
