@@ -11,12 +11,12 @@ import ./src/assembly
 import ./src/changes
 import ./src/differences
 import ./src/estimates
-import ./src/families
+import ./src/families { has_no_negative_counter }
 import ./src/histograms
 import ./src/kinds
 import ./src/labels
 import ./src/lines
-import ./src/meaning { Source }
+import ./src/meaning { Source, described_counter_is_not_negative }
 import ./src/problems { blames }
 import ./src/series
 import ./src/totals as adding
@@ -61,6 +61,9 @@ pub fn parse(text: [u8]) -> Report {
 
   // proved.stet says what this means for each of the rules in NOTES.md.
   claim source.has_families(result.families) and source.has_problems(result.problems)
+  claim every family in result.families { has_no_negative_counter(family.metrics) } by {
+    described_counter_is_not_negative(family, source)
+  }
 
   (sound, found) = assembly.assemble((text.strip_prefix(byte_order_mark) else text).lines())
   Report { families: sound, problems: found }
@@ -97,10 +100,15 @@ pub fn Report.family(self, name: Str) -> read Family? fails Problem {
 // Says what happened between two reports from the same service. Whatever can't be compared is in
 // the result's left_out.
 pub fn change_between(earlier: Report, later: Report) -> Change {
+  claim terminates
+  claim never panics
+
   changes.between(earlier.families, later.families, earlier.rejected().union(later.rejected()))
 }
 
 fn Report.rejected(self) -> Set<Str> {
+  claim every name: Str { result.has(name) == blames(@problems, name) }
+
   var names = Set<Str>()
   for problem in @problems {
     if problem.family is some(name) { names.add(name) }
@@ -111,11 +119,17 @@ fn Report.rejected(self) -> Set<Str> {
 
 // Adds up the series that agree on the labels with these names, and drops their other labels.
 pub fn totals(family: Family, kept: [Str]) -> Family fails BadTotal {
+  claim terminates
+  claim never panics
+
   adding.totals(family, Set.of(kept))
 }
 
 // Estimates the value at a rank from 0 to 1, such as 0.99 for the 99th percentile. Returns none if
 // the histogram has no observations, or no finite bound.
 pub fn estimate(histogram: Histogram, rank: F64) -> Estimate? fails BadRank {
+  claim terminates
+  claim never panics
+
   estimates.estimate(histogram, rank)
 }

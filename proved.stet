@@ -1,8 +1,13 @@
-// The harms that the rules in NOTES.md forbid, each proved never to come of parsing any text.
+// The harms that the rules in NOTES.md forbid, each proved never to come of any text.
 
-import ./metriclines { lines_of, parse }
+import ./metriclines { change_between, estimate, lines_of, parse, totals }
 import ./src/assembly { declared_kinds }
-import ./src/families { Family, Metrics, Series, has_series }
+import ./src/estimates { holds_rank, is_within, never_falls }
+import ./src/families {
+  Family, Metrics, Series, has_no_negative_counter, has_series, have_no_negative_counter,
+  have_no_repeats, includes,
+}
+import ./src/histograms { Histogram }
 import ./src/kinds { Kind }
 import ./src/labels { Labels }
 import ./src/lines { Sample }
@@ -91,6 +96,46 @@ pub proof fn no_sound_family_is_lost(text: [u8], name: Str) {
   claim if source.mentions(name) and source.is_sound(name) {
     parse(text).family(name) is some(family) and source.describes(family)
   }
+}
+
+// Rule 8. That goes for any series of a family that was rejected, too.
+pub proof fn no_series_is_lost_or_doubled(first: [u8], second: [u8], name: Str, labels: Labels) {
+  spec earlier = parse(first)
+  spec later = parse(second)
+
+  claim if includes(earlier.families, name, labels)
+      or includes(later.families, name, labels)
+      or blames(earlier.problems, name)
+      or blames(later.problems, name) {
+    change_between(earlier, later).accounts_for(name, labels)
+  }
+
+  prove have_no_repeats(earlier.families)
+  prove have_no_repeats(later.families)
+}
+
+// Rule 9, for counters. Histogram's own claims cover every histogram, however it was made.
+pub proof fn no_counter_is_negative(first: [u8], second: [u8], family: Family, kept: [Str]) {
+  claim have_no_negative_counter(parse(second).families)
+  claim have_no_negative_counter(change_between(parse(first), parse(second)).families)
+  claim if has_no_negative_counter(family.metrics) and totals(family, kept) returns total {
+    has_no_negative_counter(total.metrics)
+  }
+}
+
+// Rule 10.
+pub proof fn no_estimate_strays(histogram: Histogram, rank: F64, higher: F64) {
+  require 0.0 <= rank <= higher <= 1.0
+
+  claim if estimate(histogram, rank) is some(found) {
+    any at in 0..histogram.buckets.size {
+      holds_rank(histogram, at, rank) and is_within(found, histogram.buckets, at)
+    }
+      and estimate(histogram, higher) is some(next)
+      and found.value <= next.value
+  }
+
+  never_falls(histogram, rank, higher)
 }
 
 spec fn sample_at(source: Source, index: Int) -> Placed? {

@@ -1,7 +1,12 @@
 // Matches the families and series of two reports, and collects what happened to each.
 
+part proofs/changes
+
 import ./differences { Cause, Outcome, of_counter, of_gauge, of_histogram, of_summary, outcome_of }
-import ./families { Family, Metrics, Series }
+import ./families {
+  Family, Metrics, Series, are_distinct, has_distinct_series, has_labels, has_no_negative_counter,
+  have_no_negative_counter, have_no_repeats, includes, is_among,
+}
 import ./labels { Label, Labels }
 
 // The families have the later report's order, help, lines and timestamps. The series that are new
@@ -24,13 +29,44 @@ Omission is Shown {
   }
 }
 
+// The series is given, or the caller is told why not, and never both.
+pub spec fn Change.accounts_for(self, family: Str, labels: Labels) -> Bool {
+  includes(@families, family, labels) != is_omitted(@left_out, family, labels)
+}
+
+pub spec fn is_omitted(left_out: [Omission], family: Str, labels: Labels) -> Bool {
+  any one in left_out {
+    one.family == family and (one.labels is none or one.labels == labels)
+  }
+}
+
 // Takes the sound families of each report, and the names that either one rejected.
 pub fn between(earlier: [Family], later: [Family], rejected: Set<Str>) -> Change {
+  claim if have_no_repeats(earlier) and have_no_repeats(later) {
+    every name: Str, labels: Labels {
+      if rejected.has(name) or includes(earlier, name, labels) or includes(later, name, labels) {
+        result.accounts_for(name, labels)
+      }
+    }
+  }
+
+  claim if have_no_negative_counter(later) { have_no_negative_counter(result.families) }
+
   var change = Change { families: [], new: Set(), restarted: Set(), left_out: [] }
-  for name in rejected { change.leave_out(name, none, :rejected) }
+  for name in rejected {
+    invariant change.families.is_empty()
+    invariant every other: Str, labels: Labels {
+      is_omitted(change.left_out, other, labels) == (rejected.has(other) and not _rest.has(other))
+    }
+
+    change.leave_out(name, none, :rejected)
+  }
 
   in_earlier = by_name(earlier)
-  for family in later {
+  for at, family in later {
+    invariant if have_no_negative_counter(later) { have_no_negative_counter(change.families) }
+    invariant change.has_done(earlier, later, rejected, name => has_name(later[..at], name))
+
     name = family.name
     if rejected.has(name) { continue }
     before = if in_earlier.get(name) is some(found) {
@@ -45,7 +81,15 @@ pub fn between(earlier: [Family], later: [Family], rejected: Set<Str>) -> Change
   }
 
   in_later = by_name(later)
-  for family in earlier {
+  for at, family in earlier {
+    invariant if have_no_negative_counter(later) { have_no_negative_counter(change.families) }
+    invariant change.has_done(
+      earlier,
+      later,
+      rejected,
+      name => has_name(later, name) or has_name(earlier[..at], name),
+    )
+
     if rejected.has(family.name) or in_later.has(family.name) { continue }
     _ = change.compare(family.name, family.metrics, emptied(family.metrics))
   }
@@ -55,6 +99,9 @@ pub fn between(earlier: [Family], later: [Family], rejected: Set<Str>) -> Change
 
 // Stands in for a family that one of the reports doesn't have.
 fn emptied(metrics: Metrics) -> Metrics {
+  claim has_distinct_series(result) and has_no_negative_counter(result)
+  claim every labels: Labels { not has_labels(result, labels) }
+
   match metrics {
     :counter(_) => :counter([])
     :gauge(_) => :gauge([])
@@ -66,6 +113,21 @@ fn emptied(metrics: Metrics) -> Metrics {
 
 // Returns none if the whole family is left out.
 fn Change.compare(edit self, family: Str, earlier: Metrics, later: Metrics) -> Metrics? {
+  claim identical(@families, old @families)
+  claim if has_no_negative_counter(later) and result is some(given) {
+    has_no_negative_counter(given)
+  }
+
+  claim if result is some(given) {
+    every labels: Labels {
+      if has_labels(given, labels) { has_labels(later, labels) }
+    }
+  }
+
+  claim if has_distinct_series(later) {
+    @has_left_out(old @left_out, family, labels => is_dropped(labels, earlier, later, result))
+  }
+
   match (earlier, later) {
     (:counter(a), :counter(b)) => :counter(@compare_series(family, a, b, of_counter))
     (:gauge(a), :gauge(b)) => :gauge(@compare_series(family, a, b, of_gauge))
@@ -87,9 +149,29 @@ fn Change.compare_series<T: Owned + Copy>(
   later: [Series<T>],
   rule: fn(read T?, T) -> Outcome<T>,
 ) -> List<Series<T>> {
+  claim identical(@families, old @families)
+  claim every one in result { comes_from(one, later, rule) }
+  claim if are_distinct(later) {
+    @has_left_out(
+      old @left_out,
+      family,
+      labels => is_lost(labels, earlier, result) or is_lost(labels, later, result),
+    )
+  }
+
   var given = List<Series<T>>()
   var unmatched = by_labels(earlier)
-  for one in later {
+  for at, one in later {
+    invariant identical(@families, old @families)
+    invariant every made in given { comes_from(made, later[..at], rule) }
+    invariant every labels: Labels {
+      unmatched.has(labels.items) == is_lost(labels, earlier, later[..at])
+    }
+
+    invariant if are_distinct(later) {
+      @has_left_out(old @left_out, family, labels => is_lost(labels, later[..at], given))
+    }
+
     match outcome_of(unmatched.swap_remove(one.labels.items), one, rule) {
       :continued(value) => given.push(Series { ..one, value })
       :new => {
@@ -104,7 +186,11 @@ fn Change.compare_series<T: Owned + Copy>(
     }
   }
 
-  for one in earlier {
+  spec compared = @left_out
+  for at, one in earlier {
+    invariant identical(@families, old @families)
+    invariant @has_left_out(compared, family, labels => is_lost(labels, earlier[..at], later))
+
     if unmatched.has(one.labels.items) { @leave_out(family, one.labels, :gone) }
   }
 
@@ -112,10 +198,21 @@ fn Change.compare_series<T: Owned + Copy>(
 }
 
 fn Change.leave_out(edit self, family: Str, take labels: Labels?, cause: Cause) {
+  claim identical(@families, old @families)
+  claim @has_left_out(old @left_out, family, other => old labels is none or old labels == other)
+
   @left_out.push(Omission { family, labels, cause })
 }
 
 fn by_name(families: [Family]) -> Map<Str, read Family> {
+  claim every name: Str {
+    if result.get(name) is some(found) {
+      any family in families { family.name == name and identical(family, found) }
+    } else {
+      not has_name(families, name)
+    }
+  }
+
   var index = Map<Str, read Family>()
   for family in families { index.put(family.name, family) }
   index
@@ -123,6 +220,8 @@ fn by_name(families: [Family]) -> Map<Str, read Family> {
 
 // This only borrows, since copying labels takes about as long as parsing them did.
 fn by_labels<T: Owned>(series: [Series<T>]) -> Map<[Label], read Series<T>> {
+  claim every labels: Labels { result.has(labels.items) == is_among(labels, series) }
+
   var index = Map<[Label], read Series<T>>()
   for one in series { index.put(one.labels.items, one) }
   index

@@ -37,6 +37,8 @@ pub fn outcome_of<T: Owned>(
 }
 
 pub fn of_counter(earlier: read F64?, later: F64) -> Outcome<F64> {
+  claim if result is :continued(gain) { gain >= 0.0 }
+
   if not later.is_finite() { return :left_out(:not_finite) }
   before = earlier else return :new
   if not before.is_finite() { return :left_out(:not_finite) }

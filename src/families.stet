@@ -148,7 +148,7 @@ pub spec fn has_distinct_series(metrics: Metrics) -> Bool {
   }
 }
 
-spec fn are_distinct<T: Owned>(series: [Series<T>]) -> Bool {
+pub spec fn are_distinct<T: Owned>(series: [Series<T>]) -> Bool {
   every i, later in series {
     every j in 0..i { series[j].labels != later.labels }
   }
@@ -174,6 +174,33 @@ pub spec fn Gathered.has_line(self, line: Int) -> Bool {
 pub spec fn Gathered.is_explained_by(self, faults: [Fault]) -> Bool {
   every labels: Labels { reports_duplicates(faults, @readings_of(labels)) }
     and every fault in faults { @has_line(fault.line) }
+}
+
+// One of these families has this name, and a series with these labels.
+pub spec fn includes(families: [Family], name: Str, labels: Labels) -> Bool {
+  any family in families { family.name == name and has_labels(family.metrics, labels) }
+}
+
+pub spec fn has_labels(metrics: Metrics, labels: Labels) -> Bool {
+  match metrics {
+    :counter(all) | :gauge(all) | :untyped(all) => is_among(labels, all)
+    :histogram(all) => is_among(labels, all)
+    :summary(all) => is_among(labels, all)
+  }
+}
+
+pub spec fn is_among<T: Owned>(labels: Labels, series: [Series<T>]) -> Bool {
+  any one in series { one.labels == labels }
+}
+
+// No family and no series is there twice. That's so of every report that comes from parsing.
+pub spec fn have_no_repeats(families: [Family]) -> Bool {
+  families.all_distinct(family => family.name)
+    and every family in families { has_distinct_series(family.metrics) }
+}
+
+pub spec fn have_no_negative_counter(families: [Family]) -> Bool {
+  every family in families { has_no_negative_counter(family.metrics) }
 }
 
 pub spec fn has_no_negative_counter(metrics: Metrics) -> Bool {

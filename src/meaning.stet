@@ -1,6 +1,6 @@
 // What a text's lines say, in the terms that the claims about whole texts use. None of this runs.
 
-import ./families { Family, has_distinct_series, has_series, kind_of }
+import ./families { Family, has_distinct_series, has_no_negative_counter, has_series, kind_of }
 import ./kinds { Kind, owner_of }
 import ./labels { Labels }
 import ./lines { Line, Sample, parse_line }
@@ -214,6 +214,16 @@ pub spec fn lists_duplicates(problems: [Problem], family: Str, readings: [Readin
       every earlier in readings {
         if repeats(later, earlier) { has_duplicate(problems, family, later.line) }
       }
+    }
+  }
+}
+
+pub proof fn described_counter_is_not_negative(family: Family, source: Source) {
+  claim if source.describes(family) { has_no_negative_counter(family.metrics) }
+
+  if source.describes(family) and family.metrics is :counter(all) {
+    prove every one in all { not (one.value < 0.0) } by {
+      prove has_series(family.metrics, one.labels, source.series(family.name, one.labels))
     }
   }
 }
