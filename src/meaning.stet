@@ -222,8 +222,6 @@ pub proof fn described_counter_is_not_negative(family: Family, source: Source) {
   claim if source.describes(family) { has_no_negative_counter(family.metrics) }
 
   if source.describes(family) and family.metrics is :counter(all) {
-    prove every one in all { not (one.value < 0.0) } by {
-      prove has_series(family.metrics, one.labels, source.series(family.name, one.labels))
-    }
+    prove every one in all { not (one.value < 0.0) }
   }
 }

@@ -47,15 +47,6 @@ proof fn share_is_a_fraction(target: F64, below: F64, count: F64) {
   prove 0.0 < count - below < F64.infinity()
 }
 
-proof fn share_never_falls(a: F64, b: F64, below: F64, count: F64) {
-  require 0.0 <= below <= a <= b <= count < F64.infinity(), below < count
-
-  claim (a - below) / (count - below) <= (b - below) / (count - below)
-
-  prove 0.0 <= a - below <= b - below <= count - below
-  prove 0.0 < count - below < F64.infinity()
-}
-
 proof fn interpolation_never_falls(low: F64, high: F64, a: F64, b: F64) {
   require low.is_finite(), high.is_finite(), low < high, 0.0 <= a <= b <= 1.0
 
@@ -84,7 +75,6 @@ proof fn value_never_falls(a: F64, b: F64, below: Bucket, bucket: Bucket) {
   if a <= b and is_between(a, below, bucket) and is_between(b, below, bucket) {
     share_is_a_fraction(a, below.count, bucket.count)
     share_is_a_fraction(b, below.count, bucket.count)
-    share_never_falls(a, b, below.count, bucket.count)
     if below.bound.is_finite() or bucket.bound > 0.0 {
       interpolation_never_falls(
         if below.bound.is_finite() { below.bound } else { 0.0 },
@@ -114,7 +104,6 @@ proof fn found_in_order(
   buckets = histogram.buckets
   if is_found_at(a, histogram, i, lower) and is_found_at(b, histogram, j, higher) {
     product_never_falls(lower, higher, histogram.count)
-    prove i <= j
     if i == j {
       value_never_falls(
         lower * histogram.count,

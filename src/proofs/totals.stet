@@ -56,8 +56,6 @@ proof fn counts_add_up(a: Histogram, b: Histogram) {
 
   claim every i in 0..a.buckets.size {
     0.0 <= a.buckets[i].count + b.buckets[i].count <= a.count + b.count
-  } by {
-    sum_never_falls(a.buckets[i].count, a.count, b.buckets[i].count, b.count)
   }
 
   no_range_is_negative(a)
