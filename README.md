@@ -1,5 +1,5 @@
 # metriclines
-A Stet package that parses monitoring lines such as `requests_total{path='/a'} 17`, and reassembles them into typed counters, gauges, histograms and summaries. It reads Prometheus's text format, with the lines in any order. A family that's inconsistent is left out and reported by line, and the others stay usable. It does no input or output.
+A Stet package that parses monitoring lines such as `requests_total{path='/a'} 17`, and reassembles them into typed counters, gauges, histograms and summaries. It reads Prometheus's text format, with the lines in any order. A family that's inconsistent is left out and reported by line, and the others stay usable. It can then say what happened between two scrapes, add up series, and estimate percentiles. It does no input or output.
 
 Add it to your project with `stet add path/to/this/folder acme/metriclines`, and then:
 
@@ -57,7 +57,53 @@ demo/main.stet handles every type of family. To try it:
 - Each series of a summary `x` needs `x_sum` and `x_count`, and may have `x` lines with a `quantile` label from 0 to 1.
 - No other suffix joins a family. Beside a gauge `x`, `x_count` is a family of its own.
 
-NOTES.md has the finer rules. There's no limit on size, and the whole text is held in memory: a million lines take about a second and 100 to 400 MB, or 800 MB with five labels each. Very short lines take some 60 times their size, so limit what you read from a service that you don't trust. Each call of `family(name)` searches the whole report, so to visit every family, loop over `families`.
+## Between two scrapes
+Counters and histograms count from a service's start, so one report says little. These three steps work alone or in a row. Here they give each path's requests since the last scrape, and their 99th percentile.
+
+```stet
+import acme/metriclines
+
+fn print_latency(earlier: metriclines.Report, later: metriclines.Report) {
+  change = metriclines.change_between(earlier, later)
+  for omission in change.left_out { Console.print("left out {omission}") }
+  for one in change.restarted { Console.print("restarted: {one.family}{one.labels}") }
+
+  latency = change.families.first_where(family => family.name == "latency") else return
+  :histogram(by_path) = metriclines.totals(latency, ["path"]).metrics else return
+  for series in by_path {
+    Console.print("{series.labels} had {series.value.count} requests")
+    if metriclines.estimate(series.value, 0.99) is some(slow) {
+      how = if slow.is_lower_limit { "over" } else { "about" }
+      Console.print("  and the 99th percentile is {how} {slow.value} s")
+    }
+  }
+}
+```
+
+| Step | What it gives |
+|-|-|
+| `change_between(earlier, later)` | A `Change`. Its `families` have the later report's order, help, lines and timestamps. Counters, buckets, sums and counts are later minus earlier, and gauges, untyped series and quantiles are the later ones. A series that's in the Set `new` or `restarted` gives its later numbers, as in `change.new.has(SeriesId { family: "latency", labels })`. All that couldn't be compared is in `left_out`. |
+| `totals(family, names)` | A `Family` with a series for each combination of the labels that are named, in order of appearance, with no timestamps or quantiles. It fails with a `BadTotal`, which has the `family`, the total's `labels` and an `obstacle`: `:other_bounds` if its histograms' bounds differ, or `:infinite_count`. |
+| `estimate(histogram, rank)` | An `Estimate`, whose `value` supposes that a bucket's observations are evenly spread. A bucket with no finite bound below starts at 0, or gives its own bound if that isn't positive. The +Inf bucket gives the highest finite bound, with `is_lower_limit` set. It's none if there are no observations or no finite bound, and fails with `BadRank` unless the rank is from 0 to 1. |
+
+Each `Omission` in `left_out` has a `family`, a series' `labels` (none for a whole family), and the first `cause` below that applies. It prints as a message.
+
+| Cause | What's left out |
+|-|-|
+| `:rejected` | a family that either report rejected |
+| `:other_type` | a family whose type differs |
+| `:gone` | a series that the later report lacks |
+| `:earlier_timestamp` | a series whose timestamp went back |
+| `:other_bounds` | a histogram's series whose bounds differ |
+| `:not_finite` | a counter's series that's NaN or infinite in either report |
+
+## Limits
+- **A restart that has already passed the earlier numbers isn't seen.** If a counter was 5, and has restarted and reached 8, the change is 3.
+- **A text that's cut short may look sound.** The last line needs no newline, so `a 1234` cut to `a 12` gives 12 and no problem, and a change may take that for a restart. Check that a download is whole before you parse it.
+- **A CR alone doesn't end a line.** A text with only CRs is one line, and if that starts with a comment or HELP, its samples are missed with no problem.
+- The steps expect what `parse` or another step gave. They don't check a `Report` or a `Family` that you built for repeated series or negative counters.
+
+NOTES.md has the finer rules. There's no limit on size, and the whole text is held in memory: a million lines take about a second and 100 to 400 MB, or 800 MB with five labels each. Very short lines take some 60 times their size, so limit what you read from a service that you don't trust. Each call of `family(name)` searches the whole report, so to visit every family, loop over `families`. A change takes up to about twice as long as parsing both reports, and totals and estimates take about as long as parsing one, or less.
 
 ## What's proved, and what's tested
 Proved of `parse`, for every text:
@@ -67,7 +113,7 @@ Proved of `parse`, for every text:
 - No sample goes missing. Each line that isn't blank or a comment is in a family that you get, or has a problem of its own, or belongs to a family that a problem names.
 - The order of a line's labels doesn't change its series, and no two series of a family have equal `Labels`.
 - If two valid samples are for the same part of a series (its value, sum or count, or one bound or quantile), the later is reported as a duplicate and the family is left out.
-- Every `Histogram` has bounds that rise to +Inf, and counts that never fall and end at its total.
+- Every `Histogram` has bounds that rise to +Inf, and counts that are finite, aren't negative, never fall and end at its total. No counter is negative.
 - A name ending in `_bucket`, `_sum` or `_count` joins the family before that suffix only if that family's type allows it. Then it always does, unless another declared family could own the line too.
 - The problems name exactly the families that aren't sound, each on a line of that family. Every bad line has one, and they're in order of line.
 
@@ -80,3 +126,11 @@ It's also proved that `Report.family` fails just when a problem names the family
 - printing `Labels`, and speed
 
 Besides examples, the tests try every byte in a name, every ASCII escape, and generated labels, numbers and help. They compare the line parser with a slow grammar, on lines with any one byte added, changed or lost. They also compare 2,000 shuffled and damaged texts with a slow model, which gives the families and each problem's line and reason. No other Prometheus parser has been compared.
+
+Proved of the three steps, for the reports of any two texts:
+- They always end, and never panic, given enough memory.
+- Each series of either report is in the change, or `left_out` lists it or its family, and never both. A rejected family is always listed, and none of its series is given.
+- No counter in a change or a total is negative. Their histograms keep the rule above, which is checked as each one is made.
+- An estimate is within the bounds of the lowest bucket that reaches its rank, and never falls as the rank rises, however floats are rounded. It's marked as a lower limit just for the +Inf bucket. It fails or is none in just the cases that are given above.
+
+**Which series are left out, and the numbers in the rest, are only tested.** So are the causes, that each is listed once, which series are new or restarted, how totals are grouped and when they fail, the order, help, lines and timestamps, and where in its bucket an estimate lies. The tests compare the changes and totals of 1,000 pairs of reports with a slow model, and try 100,000 families, series and labels.
