@@ -2,7 +2,7 @@
 
 part proofs/series
 
-import ./histograms { Bucket, Histogram }
+import ./histograms { Bucket, Histogram, no_range_is_negative }
 import ./kinds { Kind, Role }
 import ./problems { Reason }
 import ./readings { Reading, suits }
@@ -95,7 +95,7 @@ pub fn Parts.histogram(self) -> Histogram fails Inconsistent {
   count = @only(:count)
   readings = @readings.filter(reading => reading.role == :bucket)
   buckets = readings.map(reading => Bucket { bound: reading.level, count: reading.value })
-  Histogram.of(buckets, sum.value, count.value) catch flaw {
+  histogram = Histogram.of(buckets, sum.value, count.value) catch flaw {
     fail match flaw {
       :falls_at(i) => fault_at(readings[i].line, :falling_count(readings[i - 1].line))
       :no_infinite_bucket => fault_at(@line, :missing(:bucket))
@@ -103,6 +103,10 @@ pub fn Parts.histogram(self) -> Histogram fails Inconsistent {
       :bad_count => fault_at(@line, :bad_count)  // interpret has already refused such a line.
     }
   }
+
+  // The proof needs the counts of any two buckets to be in order, and not just of neighbors.
+  proof no_range_is_negative(histogram)
+  histogram
 }
 
 pub fn Parts.summary(self) -> Summary fails Inconsistent {
