@@ -1,7 +1,7 @@
 # Notes
 
 ## Open questions
-- **Is a fall that only comes from rounding a restart?** Here it is, since counts are subtracted as 64-bit floats. From buckets of 0.1 and 1.1 to 0.3 and 1.3, the second difference comes out just under the first, so the histogram gives its later numbers, and is marked as restarted. Whole counts up to 2^53 are exact. The other choice is a tolerance, and then the counts would have to be adjusted so as not to fall.
+- **What if series of one report differ only in ignored labels?** The ticket speaks of pairs, but a report may have both `n{replica="a"}` and `n{replica="b"}`. If the other report has a series that agrees with them, then here all of them are left out as ambiguous, in both reports. To pick one would go against rule 2, and to drop the other against rule 8. That's so even if some have exactly the same labels in both reports, since an ignored label's value may have changed. The other choice is to match those first, which keeps more series, but gives wrong numbers if two have swapped values.
 
 ## Rules that always hold
 1. The order in which I write a line's labels never changes which series it belongs to.
@@ -11,9 +11,11 @@
 5. No sample goes missing silently: it's in a family that I'm given, or a problem with a line number says why not.
 6. A broken family never costs me a sound one.
 7. No input crashes or hangs my program.
-8. Every series of either report is in the change, or I'm told why not, and never both.
+8. Every series of either report is in the change, or I'm told why not, and never both. A matched pair goes by its later labels.
 9. Changes and totals never give me a negative counter, or a histogram that parsing would reject.
 10. An estimate stays within its bucket's bounds, and never falls as the rank rises.
+11. Two series that differ in a label that I didn't name are never matched.
+12. If I name no labels to ignore, series are matched just when their labels are equal, and none is ambiguous.
 
 ## Other rules
 ### Parsing
@@ -40,12 +42,15 @@
 
 ### Changes
 - A counter gives later minus earlier, and so do a histogram's buckets, sum and count, and a summary's sum and count. Quantiles, gauges and untyped series give their later values.
-- A counter that fell, a summary whose count fell, and a histogram whose subtracted counts would be negative or fall have restarted. They give their later numbers, as a new series does.
-- A family is left out if either report rejected it, or else if its type differs. A series is left out if it's gone, its timestamp went back, its bounds differ, or it's a counter that isn't finite. The first reason that applies is given, even for a series that's new or has restarted.
+- A counter that fell, a summary whose count fell, and a histogram whose subtracted counts would be negative or fall have restarted. They give their later numbers, as a new series does. There's no tolerance for a fall that only comes from rounding.
+- A later series matches the earlier one of its family that agrees with it on all the labels that aren't ignored. The order of the names to ignore doesn't matter, nor does repeating one, or giving one that no series has.
+- Ignoring `le` or `quantile` does nothing to bounds and quantiles, but does apply where those are ordinary labels.
+- Series that differ only in ignored labels aren't ambiguous if the other report has none that agrees with them. Each is then new, or gone. An ambiguous series that's in both reports is listed once.
+- A family is left out if either report rejected it, or else if its type differs. A series is left out if it's gone, it's ambiguous, its timestamp went back, its bounds differ, or it's a counter that isn't finite. The first reason that applies is given, even for a series that's new or has restarted.
 - A rejected family is listed even if the other report doesn't mention it. A family that's only in the earlier report isn't given, and each of its series is listed as gone, so with no series it leaves no trace.
 - Untyped is a type like any other, and types are compared even if a family has no series.
 - A timestamp that went back leaves out a gauge or an untyped series too. One that stayed the same doesn't.
-- Rejected families are listed first. Then come the later report's families in order, each with its gone series last, and then those that only the earlier report has.
+- Rejected families are listed first. Then come the later report's families in order, each ending with its series that only the earlier report has, and then the families that only the earlier report has.
 
 ### Totals
 - Series that agree on the kept labels are added up, in their order. A total has its first series' line, no timestamp and no quantiles.
