@@ -98,12 +98,13 @@ pub fn Report.family(self, name: Str) -> read Family? fails Problem {
 }
 
 // Says what happened between two reports from the same service. Whatever can't be compared is in
-// the result's left_out.
-pub fn change_between(earlier: Report, later: Report) -> Change {
+// the result's left_out. Labels with the ignored names don't count when series are matched.
+pub fn change_between(earlier: Report, later: Report, ignored: [Str] = []) -> Change {
   claim terminates
   claim never panics
 
-  changes.between(earlier.families, later.families, earlier.rejected().union(later.rejected()))
+  rejected = earlier.rejected().union(later.rejected())
+  changes.between(earlier.families, later.families, rejected, Set.of(ignored))
 }
 
 fn Report.rejected(self) -> Set<Str> {

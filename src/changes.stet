@@ -8,6 +8,7 @@ import ./families {
   have_no_negative_counter, have_no_repeats, includes, is_among,
 }
 import ./labels { Label, Labels }
+import ./matching { match_series }
 
 // The families have the later report's order, help, lines and timestamps. The series that are new
 // or have restarted are among them, with their later numbers.
@@ -41,7 +42,12 @@ pub spec fn is_omitted(left_out: [Omission], family: Str, labels: Labels) -> Boo
 }
 
 // Takes the sound families of each report, and the names that either one rejected.
-pub fn between(earlier: [Family], later: [Family], rejected: Set<Str>) -> Change {
+pub fn between(
+  earlier: [Family],
+  later: [Family],
+  rejected: Set<Str>,
+  ignored: Set<Str>,
+) -> Change {
   claim if have_no_repeats(earlier) and have_no_repeats(later) {
     every name: Str, labels: Labels {
       if rejected.has(name) or includes(earlier, name, labels) or includes(later, name, labels) {
@@ -75,7 +81,7 @@ pub fn between(earlier: [Family], later: [Family], rejected: Set<Str>) -> Change
       emptied(family.metrics)
     }
 
-    if change.compare(name, before, family.metrics) is some(metrics) {
+    if change.compare(name, before, family.metrics, ignored) is some(metrics) {
       change.families.push(Family { name, help: family.help, metrics })
     }
   }
@@ -91,7 +97,7 @@ pub fn between(earlier: [Family], later: [Family], rejected: Set<Str>) -> Change
     )
 
     if rejected.has(family.name) or in_later.has(family.name) { continue }
-    _ = change.compare(family.name, family.metrics, emptied(family.metrics))
+    _ = change.compare(family.name, family.metrics, emptied(family.metrics), ignored)
   }
 
   change
@@ -112,7 +118,13 @@ fn emptied(metrics: Metrics) -> Metrics {
 }
 
 // Returns none if the whole family is left out.
-fn Change.compare(edit self, family: Str, earlier: Metrics, later: Metrics) -> Metrics? {
+fn Change.compare(
+  edit self,
+  family: Str,
+  earlier: Metrics,
+  later: Metrics,
+  ignored: Set<Str>,
+) -> Metrics? {
   claim identical(@families, old @families)
   claim if has_no_negative_counter(later) and result is some(given) {
     has_no_negative_counter(given)
@@ -129,11 +141,12 @@ fn Change.compare(edit self, family: Str, earlier: Metrics, later: Metrics) -> M
   }
 
   match (earlier, later) {
-    (:counter(a), :counter(b)) => :counter(@compare_series(family, a, b, of_counter))
-    (:gauge(a), :gauge(b)) => :gauge(@compare_series(family, a, b, of_gauge))
-    (:histogram(a), :histogram(b)) => :histogram(@compare_series(family, a, b, of_histogram))
-    (:summary(a), :summary(b)) => :summary(@compare_series(family, a, b, of_summary))
-    (:untyped(a), :untyped(b)) => :untyped(@compare_series(family, a, b, of_gauge))
+    (:counter(a), :counter(b)) => :counter(@compare_series(family, a, b, ignored, of_counter))
+    (:gauge(a), :gauge(b)) => :gauge(@compare_series(family, a, b, ignored, of_gauge))
+    (:histogram(a), :histogram(b)) =>
+      :histogram(@compare_series(family, a, b, ignored, of_histogram))
+    (:summary(a), :summary(b)) => :summary(@compare_series(family, a, b, ignored, of_summary))
+    (:untyped(a), :untyped(b)) => :untyped(@compare_series(family, a, b, ignored, of_gauge))
     else => {
       @leave_out(family, none, :other_type)
       none
@@ -143,6 +156,22 @@ fn Change.compare(edit self, family: Str, earlier: Metrics, later: Metrics) -> M
 
 // Returns the series that are given, and records which are new, restarted or left out.
 fn Change.compare_series<T: Owned + Copy>(
+  edit self,
+  family: Str,
+  earlier: [Series<T>],
+  later: [Series<T>],
+  ignored: Set<Str>,
+  rule: fn(read T?, T) -> Outcome<T>,
+) -> List<Series<T>> {
+  if ignored.is_empty() {
+    @compare_exactly(family, earlier, later, rule)
+  } else {
+    @compare_ignoring(family, earlier, later, ignored, rule)
+  }
+}
+
+// No match can be ambiguous here, so this needn't look ahead, and is faster for it.
+fn Change.compare_exactly<T: Owned + Copy>(
   edit self,
   family: Str,
   earlier: [Series<T>],
@@ -172,18 +201,8 @@ fn Change.compare_series<T: Owned + Copy>(
       @has_left_out(old @left_out, family, labels => is_lost(labels, later[..at], given))
     }
 
-    match outcome_of(unmatched.swap_remove(one.labels.items), one, rule) {
-      :continued(value) => given.push(Series { ..one, value })
-      :new => {
-        @new.put(SeriesId { family, labels: one.labels })
-        given.push(one)
-      }
-      :restarted => {
-        @restarted.put(SeriesId { family, labels: one.labels })
-        given.push(one)
-      }
-      :left_out(cause) => @leave_out(family, one.labels, cause)
-    }
+    outcome = outcome_of(unmatched.swap_remove(one.labels.items), one, rule)
+    @record(family, one, outcome, edit given)
   }
 
   spec compared = @left_out
@@ -195,6 +214,65 @@ fn Change.compare_series<T: Owned + Copy>(
   }
 
   given
+}
+
+fn Change.compare_ignoring<T: Owned + Copy>(
+  edit self,
+  family: Str,
+  earlier: [Series<T>],
+  later: [Series<T>],
+  ignored: Set<Str>,
+  rule: fn(read T?, T) -> Outcome<T>,
+) -> List<Series<T>> {
+  matches = match_series(earlier, later, ignored)
+  var given = List<Series<T>>()
+  var ambiguous = Set<[Label]>()  // So that a series that's in both reports is listed once.
+  for at, one in later {
+    outcome = match matches.of_later[at] {
+      :one(before) => outcome_of(earlier[before], one, rule)
+      :nothing => outcome_of(none, one, rule)
+      :ambiguous => {
+        ambiguous.put(one.labels.items)
+        :left_out(:ambiguous)
+      }
+    }
+
+    @record(family, one, outcome, edit given)
+  }
+
+  for at, one in earlier {
+    match matches.of_earlier[at] {
+      :one(_) => {}
+      :nothing => @leave_out(family, one.labels, :gone)
+      :ambiguous => if not ambiguous.has(one.labels.items) {
+        @leave_out(family, one.labels, :ambiguous)
+      }
+    }
+  }
+
+  given
+}
+
+// Gives a series of the later report, or leaves it out.
+fn Change.record<T: Owned + Copy>(
+  edit self,
+  family: Str,
+  one: Series<T>,
+  take outcome: Outcome<T>,
+  edit given: List<Series<T>>,
+) {
+  match take outcome {
+    :continued(value) => given.push(Series { ..one, value })
+    :new => {
+      @new.put(SeriesId { family, labels: one.labels })
+      given.push(one)
+    }
+    :restarted => {
+      @restarted.put(SeriesId { family, labels: one.labels })
+      given.push(one)
+    }
+    :left_out(cause) => @leave_out(family, one.labels, cause)
+  }
 }
 
 fn Change.leave_out(edit self, family: Str, take labels: Labels?, cause: Cause) {

@@ -10,6 +10,7 @@ pub table Cause     | message: Str {
   rejected          | "one of the reports rejected this family"
   other_type        | "this family's type differs between the reports"
   gone              | "the later report doesn't have this series"
+  ambiguous         | "ignoring labels leaves more than one way to match this series"
   earlier_timestamp | "this series' timestamp went back"
   other_bounds      | "this histogram's bounds differ between the reports"
   not_finite        | "this counter is NaN or infinite in one of the reports"

@@ -54,6 +54,18 @@ internal fn Labels.only(self, names: Set<Str>) -> Labels {
   Labels { items: @items.filter(label => names.has(label.name)) }
 }
 
+// Returns the labels that have none of these names. It only borrows them, which is much faster.
+internal fn Labels.except(self, names: Set<Str>) -> List<read Label> {
+  from self
+
+  var others = List<read Label>()
+  for label in @items {
+    if not names.has(label.name) { others.push(label) }
+  }
+
+  others
+}
+
 // Prints the labels as they'd appear in a line, as in {code="200",path="/a"}.
 Labels is Shown {
   fn text(self) -> Text {

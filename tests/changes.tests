@@ -1,14 +1,5 @@
 import metriclines { Change, Omission, Report, SeriesId, change_between, estimate, parse, totals }
-import ./scrapes { histogram_lines, listed, sound_report }
-
-fn named(series: Set<SeriesId>) -> List<Text> { series.map(one => "{one.family}{one.labels}") }
-
-fn omitted(change: Change) -> List<Text> {
-  change.left_out.map(one => {
-    labels = if one.labels is some(all) { "{all}" } else { "" }
-    "{one.family}{labels} {one.cause.name}"
-  })
-}
+import ./scrapes { histogram_lines, listed, named, omitted, sound_report }
 
 test "counters and a gauge" {
   earlier = sound_report([

@@ -1,6 +1,6 @@
 // Writes small reports for the tests of changes, totals and estimates.
 
-import metriclines { Family, Histogram, Report, Summary }
+import metriclines { Change, Family, Histogram, Report, SeriesId, Summary }
 
 // The lines of one series of a histogram. Its buckets are written as in "1: 5, +Inf: 8".
 pub fn histogram_lines(name: Str, labels: Str, buckets: Str, sum: F64) -> Text {
@@ -44,4 +44,13 @@ fn histogram_text(histogram: Histogram) -> Text {
 fn summary_text(summary: Summary) -> Text {
   quantiles = summary.quantiles.map(quantile => "{quantile.rank} at {quantile.value}, ")
   "{quantiles.join("")}sum {summary.sum}, count {summary.count}"
+}
+
+pub fn named(series: Set<SeriesId>) -> List<Text> { series.map(one => "{one.family}{one.labels}") }
+
+pub fn omitted(change: Change) -> List<Text> {
+  change.left_out.map(one => {
+    labels = if one.labels is some(all) { "{all}" } else { "" }
+    "{one.family}{labels} {one.cause.name}"
+  })
 }
