@@ -130,8 +130,14 @@ fn verdict(kind: Str, earlier: Row?, later: Row?) -> Str {
   if gains[0] < 0.0 or gains != gains.sorted_by(x => x) { "restarted" } else { "subtracted" }
 }
 
+fn agreeing(rows: [Row], tags: [Text], ignored: [Text]) -> List<Row> {
+  rows.filter(row => (row.tags + tags).all(tag => {
+    ignored.has(tag[..1]) or row.tags.has(tag) == tags.has(tag)
+  }))
+}
+
 // Returns the families, and a note for all that's new, restarted or left out.
-fn expected_change(earlier: [Plain], later: [Plain]) -> (List<Plain>, List<Text>) {
+fn expected_change(earlier: [Plain], later: [Plain], ignored: [Text]) -> (List<Plain>, List<Text>) {
   var families = List<Plain>(), notes = List<Text>()
   for name in Set.of((later + earlier).map(family => family.name)) {
     was = earlier.filter(family => family.name == name)
@@ -147,9 +153,12 @@ fn expected_change(earlier: [Plain], later: [Plain]) -> (List<Plain>, List<Text>
       new_rows = now.flat_map(family => family.rows)
       var rows = List<Row>()
       for tags in Set.of((new_rows + old_rows).map(row => row.tags)) {
-        a = old_rows.filter(row => row.tags == tags)
+        a = agreeing(old_rows, tags, ignored)
+        rivals = agreeing(new_rows, tags, ignored)
         b = new_rows.filter(row => row.tags == tags)
-        word = verdict(kind, a.first(), b.first())
+        pairs = a.size * rivals.size
+        if pairs == 1 and b.is_empty() { continue }  // The pair goes by its later labels.
+        word = if pairs > 1 { "ambiguous" } else { verdict(kind, a.first(), b.first()) }
         if word == "subtracted" { rows.push(minus(b[0], a[0])) }
         if word is "as it is" | "new" | "restarted" { rows.push(b[0]) }
         if word is not "as it is" | "subtracted" { notes.push("{name}{braced(tags)} {word}") }
@@ -190,11 +199,11 @@ fn expected_totals(family: Plain, kept: [Text]) -> (Plain, List<Text>) {
 }
 
 // Returns the last word of each note, so that a test can see what came up.
-fn check_steps(edit rng: random.Rng) -> List<Text> {
+fn check_steps(ignored: [Text], edit rng: random.Rng) -> List<Text> {
   earlier = draw_families(edit rng)
   later = draw_families(edit rng)
-  change = change_between(report_of(earlier), report_of(later))
-  (families, notes) = expected_change(earlier, later)
+  change = change_between(report_of(earlier), report_of(later), ignored)
+  (families, notes) = expected_change(earlier, later, ignored)
   expect change.families.map(one => (one.name, listed(one)))
     == families.map(one => (one.name, shown(one)))
 
@@ -230,15 +239,30 @@ fn check_totals(family: Family, plain: Plain, edit rng: random.Rng) -> List<Text
 test "changes and totals are the model's" {
   var rng = random.new(1), seen = Map<Text, Int>()
   for _ in 0..1000 {
-    for word in check_steps(edit rng) { seen.increment(word) }
+    for word in check_steps([], edit rng) { seen.increment(word) }
   }
 
-  // New, restarted, each cause and each obstacle has to come up.
+  // New, restarted, each obstacle and each cause but :ambiguous has to come up.
   expect seen.size == 10 and seen.all((_, times) => times >= 10)
+}
+
+fn draw_ignored(edit rng: random.Rng) -> List<Text> {
+  names: List<Text> = ["x", "y", "le", "quantile", "other"]
+  List.filled_by(1 + rng.below(3), _ => names[rng.below(names.size)])
+}
+
+test "they're the model's when labels are ignored" {
+  var rng = random.new(2), seen = Map<Text, Int>()
+  for _ in 0..1000 {
+    for word in check_steps(draw_ignored(edit rng), edit rng) { seen.increment(word) }
+  }
+
+  expect seen.size == 11 and seen.all((_, times) => times >= 10)
 }
 
 // This gives `stet test --for` new reports.
 test "they're the model's for any seed" (seed: u64) {
   var rng = random.new(seed)
-  _ = check_steps(edit rng)
+  _ = check_steps([], edit rng)
+  _ = check_steps(draw_ignored(edit rng), edit rng)
 }
