@@ -64,3 +64,31 @@ test "totals that keep many labels" {
   names = List.filled_by(size, i => "b{i}")
   expect metriclines.totals(family, names) == family
 }
+
+fn stamped(replica: Str, value: Int) -> metriclines.Report {
+  lines = shuffled("\n", i => "a\{b='{i}',replica='{replica}'} {i + value}")
+  metriclines.parse("# TYPE a counter\n" + lines)
+}
+
+test "a change between many series that ignores a label" {
+  change = metriclines.change_between(stamped("x", 5), stamped("y", 8), ["replica"])
+  expect change.new.is_empty() and change.restarted.is_empty() and change.left_out.is_empty()
+  expect change.families[0].metrics is :counter(all)
+    and all.size == size
+    and all.all(one => one.value == 3.0 and one.labels.get("replica") == "y")
+}
+
+test "many series that differ only in an ignored label" {
+  earlier = metriclines.parse(shuffled("\n", i => "a\{b='{i}'} 1"))
+  later = metriclines.parse(shuffled("\n", i => "a\{b='{i + size / 2}'} 1"))
+  left_out = metriclines.change_between(earlier, later, ["b"]).left_out
+  expect left_out.size == size / 2 * 3 and left_out.all(one => one.cause == :ambiguous)
+}
+
+test "a change that ignores many labels" {
+  earlier = metriclines.parse("a\{{shuffled(",", i => "b{i}='c'")}} 1")
+  later = metriclines.parse("a\{{shuffled(",", i => "b{i}='d'")}} 1")
+  names = List.filled_by(size, i => "b{i}")
+  change = metriclines.change_between(earlier, later, names)
+  expect change.families == later.families and change.new.is_empty() and change.left_out.is_empty()
+}
