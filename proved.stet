@@ -1,7 +1,8 @@
 // The harms that the rules in NOTES.md forbid, each proved never to come of any text.
 
-import ./metriclines { change_between, estimate, lines_of, parse, totals }
+import ./metriclines { Report, change_between, estimate, lines_of, parse, totals }
 import ./src/assembly { declared_kinds }
+import ./src/changes { has_successor, is_change_of }
 import ./src/estimates { holds_rank, is_within, never_falls }
 import ./src/families {
   Family, Metrics, Series, has_no_negative_counter, has_series, have_no_negative_counter,
@@ -9,7 +10,7 @@ import ./src/families {
 }
 import ./src/histograms { Histogram }
 import ./src/kinds { Kind }
-import ./src/labels { Labels }
+import ./src/labels { Label, Labels, key_of, keys_compare_other_labels }
 import ./src/lines { Sample }
 import ./src/meaning { Placed, Source, first_kind, parsed, place, placed }
 import ./src/problems { Problem, blames, has_duplicate }
@@ -114,10 +115,68 @@ pub proof fn no_series_is_lost_or_doubled(first: [u8], second: [u8], name: Str, 
   prove have_no_repeats(later.families)
 }
 
+// Rule 8, when labels are ignored. The only series that's not accounted for under its own labels is
+// the earlier one of a pair, whose later one is.
+pub proof fn ignoring_loses_no_series(
+  first: [u8],
+  second: [u8],
+  ignored: [Str],
+  name: Str,
+  labels: Labels,
+) {
+  spec earlier = parse(first)
+  spec later = parse(second)
+  spec change = change_between(earlier, later, ignored)
+
+  claim if includes(later.families, name, labels)
+      or blames(earlier.problems, name)
+      or blames(later.problems, name) {
+    change.accounts_for(name, labels)
+  }
+
+  claim if includes(earlier.families, name, labels) {
+    change.accounts_for(name, labels)
+      or has_successor(name, labels, earlier.families, later.families, Set.of(ignored))
+  }
+
+  prove have_no_repeats(earlier.families)
+  prove have_no_repeats(later.families)
+}
+
+// Rules 11 and 12. A series is only compared with one of its own family that has its key, and keys
+// are equal just if all the labels that weren't named are.
+pub proof fn no_other_series_is_matched(
+  earlier: Report,
+  later: Report,
+  ignored: [Str],
+  a: Labels,
+  b: Labels,
+) {
+  spec names = Set.of(ignored)
+
+  claim every family in change_between(earlier, later, ignored).families {
+    is_change_of(family, earlier.families, later.families, names)
+  }
+
+  claim (key_of(a, names) == key_of(b, names)) == every label: Label {
+    ignored.has(label.name) or a.items.has(label) == b.items.has(label)
+  }
+
+  claim if ignored.is_empty() { (key_of(a, names) == key_of(b, names)) == (a == b) }
+
+  keys_compare_other_labels(a, b, names)
+}
+
 // Rule 9, for counters. Histogram's own claims cover every histogram, however it was made.
-pub proof fn no_counter_is_negative(first: [u8], second: [u8], family: Family, kept: [Str]) {
+pub proof fn no_counter_is_negative(
+  first: [u8],
+  second: [u8],
+  ignored: [Str],
+  family: Family,
+  kept: [Str],
+) {
   claim have_no_negative_counter(parse(second).families)
-  claim have_no_negative_counter(change_between(parse(first), parse(second)).families)
+  claim have_no_negative_counter(change_between(parse(first), parse(second), ignored).families)
   claim if has_no_negative_counter(family.metrics) and totals(family, kept) returns total {
     has_no_negative_counter(total.metrics)
   }

@@ -7,8 +7,8 @@ import ./families {
   Family, Metrics, Series, are_distinct, has_distinct_series, has_labels, has_no_negative_counter,
   have_no_negative_counter, have_no_repeats, includes, is_among,
 }
-import ./labels { Label, Labels }
-import ./matching { match_series }
+import ./labels { Label, Labels, key_of }
+import ./matching { count_with, match_series }
 
 // The families have the later report's order, help, lines and timestamps. The series that are new
 // or have restarted are among them, with their later numbers.
@@ -52,10 +52,12 @@ pub fn between(
     every name: Str, labels: Labels {
       if rejected.has(name) or includes(earlier, name, labels) or includes(later, name, labels) {
         result.accounts_for(name, labels)
+          or (not rejected.has(name) and has_successor(name, labels, earlier, later, ignored))
       }
     }
   }
 
+  claim every family in result.families { is_change_of(family, earlier, later, ignored) }
   claim if have_no_negative_counter(later) { have_no_negative_counter(result.families) }
 
   var change = Change { families: [], new: Set(), restarted: Set(), left_out: [] }
@@ -71,7 +73,14 @@ pub fn between(
   in_earlier = by_name(earlier)
   for at, family in later {
     invariant if have_no_negative_counter(later) { have_no_negative_counter(change.families) }
-    invariant change.has_done(earlier, later, rejected, name => has_name(later[..at], name))
+    invariant every made in change.families { is_change_of(made, earlier, later, ignored) }
+    invariant change.has_done(
+      earlier,
+      later,
+      rejected,
+      ignored,
+      name => has_name(later[..at], name),
+    )
 
     name = family.name
     if rejected.has(name) { continue }
@@ -89,10 +98,12 @@ pub fn between(
   in_later = by_name(later)
   for at, family in earlier {
     invariant if have_no_negative_counter(later) { have_no_negative_counter(change.families) }
+    invariant every made in change.families { is_change_of(made, earlier, later, ignored) }
     invariant change.has_done(
       earlier,
       later,
       rejected,
+      ignored,
       name => has_name(later, name) or has_name(earlier[..at], name),
     )
 
@@ -126,6 +137,7 @@ fn Change.compare(
   ignored: Set<Str>,
 ) -> Metrics? {
   claim identical(@families, old @families)
+  claim if result is some(given) { is_made_of(given, earlier, later, ignored) }
   claim if has_no_negative_counter(later) and result is some(given) {
     has_no_negative_counter(given)
   }
@@ -137,7 +149,11 @@ fn Change.compare(
   }
 
   claim if has_distinct_series(later) {
-    @has_left_out(old @left_out, family, labels => is_dropped(labels, earlier, later, result))
+    @has_left_out(
+      old @left_out,
+      family,
+      labels => is_dropped(labels, earlier, later, result, ignored),
+    )
   }
 
   match (earlier, later) {
@@ -163,6 +179,18 @@ fn Change.compare_series<T: Owned + Copy>(
   ignored: Set<Str>,
   rule: fn(read T?, T) -> Outcome<T>,
 ) -> List<Series<T>> {
+  claim identical(@families, old @families)
+  claim every one in result { comes_from(one, earlier, later, ignored, rule) }
+  claim if are_distinct(later) {
+    @has_left_out(
+      old @left_out,
+      family,
+      labels => (is_lost(labels, earlier, result)
+          and not is_relabeled(labels, earlier, later, ignored))
+        or is_lost(labels, later, result),
+    )
+  }
+
   if ignored.is_empty() {
     @compare_exactly(family, earlier, later, rule)
   } else {
@@ -179,7 +207,7 @@ fn Change.compare_exactly<T: Owned + Copy>(
   rule: fn(read T?, T) -> Outcome<T>,
 ) -> List<Series<T>> {
   claim identical(@families, old @families)
-  claim every one in result { comes_from(one, later, rule) }
+  claim every one in result { comes_from(one, earlier, later, Set(), rule) }
   claim if are_distinct(later) {
     @has_left_out(
       old @left_out,
@@ -192,7 +220,11 @@ fn Change.compare_exactly<T: Owned + Copy>(
   var unmatched = by_labels(earlier)
   for at, one in later {
     invariant identical(@families, old @families)
-    invariant every made in given { comes_from(made, later[..at], rule) }
+    invariant every made in given { comes_from(made, earlier, later[..at], Set(), rule) }
+    invariant every labels: Labels {
+      if unmatched.get(labels.items) is some(found) { is_found(found, labels, earlier) }
+    }
+
     invariant every labels: Labels {
       unmatched.has(labels.items) == is_lost(labels, earlier, later[..at])
     }
@@ -224,10 +256,34 @@ fn Change.compare_ignoring<T: Owned + Copy>(
   ignored: Set<Str>,
   rule: fn(read T?, T) -> Outcome<T>,
 ) -> List<Series<T>> {
+  claim identical(@families, old @families)
+  claim every one in result { comes_from(one, earlier, later, ignored, rule) }
+  claim if are_distinct(later) {
+    @has_left_out(
+      old @left_out,
+      family,
+      labels => (is_lost(labels, earlier, result)
+          and not is_relabeled(labels, earlier, later, ignored))
+        or is_lost(labels, later, result),
+    )
+  }
+
   matches = match_series(earlier, later, ignored)
   var given = List<Series<T>>()
   var ambiguous = Set<[Label]>()  // So that a series that's in both reports is listed once.
   for at, one in later {
+    invariant identical(@families, old @families)
+    invariant every made in given { comes_from(made, earlier, later[..at], ignored, rule) }
+    invariant every labels: Labels {
+      ambiguous.has(labels.items) == any i in 0..at {
+        later[i].labels == labels and matches.of_later[i] is :ambiguous
+      }
+    }
+
+    invariant if are_distinct(later) {
+      @has_left_out(old @left_out, family, labels => is_lost(labels, later[..at], given))
+    }
+
     outcome = match matches.of_later[at] {
       :one(before) => outcome_of(earlier[before], one, rule)
       :nothing => outcome_of(none, one, rule)
@@ -240,7 +296,16 @@ fn Change.compare_ignoring<T: Owned + Copy>(
     @record(family, one, outcome, edit given)
   }
 
+  spec compared = @left_out
   for at, one in earlier {
+    invariant identical(@families, old @families)
+    invariant @has_left_out(
+      compared,
+      family,
+      labels => is_lost(labels, earlier[..at], later)
+        and not is_relabeled(labels, earlier, later, ignored),
+    )
+
     match matches.of_earlier[at] {
       :one(_) => {}
       :nothing => @leave_out(family, one.labels, :gone)
@@ -299,6 +364,9 @@ fn by_name(families: [Family]) -> Map<Str, read Family> {
 // This only borrows, since copying labels takes about as long as parsing them did.
 fn by_labels<T: Owned>(series: [Series<T>]) -> Map<[Label], read Series<T>> {
   claim every labels: Labels { result.has(labels.items) == is_among(labels, series) }
+  claim every labels: Labels {
+    if result.get(labels.items) is some(found) { is_found(found, labels, series) }
+  }
 
   var index = Map<[Label], read Series<T>>()
   for one in series { index.put(one.labels.items, one) }

@@ -58,12 +58,25 @@ internal fn Labels.only(self, names: Set<Str>) -> Labels {
 internal fn Labels.except(self, names: Set<Str>) -> List<read Label> {
   from self
 
+  claim result == key_of(self, names)
+
   var others = List<read Label>()
-  for label in @items {
+  for at, label in @items {
+    invariant others == @items[..at].filter(one => not names.has(one.name))
+
     if not names.has(label.name) { others.push(label) }
   }
 
   others
+}
+
+// What a series is matched by.
+pub spec fn key_of(labels: Labels, ignored: Set<Str>) -> [Label] {
+  opaque
+
+  claim if ignored.is_empty() { result == labels.items }
+
+  labels.items.filter(label => not ignored.has(label.name))
 }
 
 // Prints the labels as they'd appear in a line, as in {code="200",path="/a"}.
@@ -76,6 +89,27 @@ Labels is Shown {
 
 fn escaped(value: Str) -> Text {
   value.replace(`\`, `\\`).replace(`"`, `\"`).replace("\n", `\n`)
+}
+
+// Two keys are equal just if the labels differ in none but the ignored names.
+pub proof fn keys_compare_other_labels(a: Labels, b: Labels, ignored: Set<Str>) {
+  claim (key_of(a, ignored) == key_of(b, ignored)) == every label: Label {
+    ignored.has(label.name) or a.items.has(label) == b.items.has(label)
+  }
+
+  prove key_of(a, ignored) == a.items.filter(label => not ignored.has(label.name)) by {
+    unfold key_of(a, ignored)
+  }
+
+  prove key_of(b, ignored) == b.items.filter(label => not ignored.has(label.name)) by {
+    unfold key_of(b, ignored)
+  }
+
+  if every label: Label {
+    ignored.has(label.name) or a.items.has(label) == b.items.has(label)
+  } {
+    same_members_sorted(key_of(a, ignored), key_of(b, ignored), by_name)
+  }
 }
 
 // The same labels make the same set, in whatever order they're given.

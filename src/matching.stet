@@ -1,7 +1,9 @@
 // Matches a family's series in two reports, when some of their labels are ignored.
 
+part proofs/matching
+
 import ./families { Series }
-import ./labels { Label }
+import ./labels { Label, key_of }
 
 // What a series matches in the other report, which is given by its position there.
 pub type Match = one(Size) | nothing | ambiguous
@@ -31,9 +33,16 @@ pub fn match_series<T: Owned>(
   later: [Series<T>],
   ignored: Set<Str>,
 ) -> Matches {
+  claim result.of_earlier.size == earlier.size and result.of_later.size == later.size
+  claim every at, found in result.of_earlier { is_match(found, at, earlier, later, ignored) }
+  claim every at, found in result.of_later { is_match(found, at, later, earlier, ignored) }
+
   var groups = Map<List<read Label>, Group>()
   var earlier_places = List<Size>(), later_places = List<Size>()
   for at, one in earlier {
+    invariant are_grouped(groups, earlier[..at], later[..0], ignored)
+    invariant are_placed(earlier[..at], earlier_places, groups, ignored)
+
     place = groups.position_or_insert(one.labels.except(ignored), Group {})
     edit group = groups.value_at(place)
     group.earlier = group.earlier.and_also(at)
@@ -41,6 +50,10 @@ pub fn match_series<T: Owned>(
   }
 
   for at, one in later {
+    invariant are_grouped(groups, earlier, later[..at], ignored)
+    invariant are_placed(earlier, earlier_places, groups, ignored)
+    invariant are_placed(later[..at], later_places, groups, ignored)
+
     place = groups.position_or_insert(one.labels.except(ignored), Group {})
     edit group = groups.value_at(place)
     group.later = group.later.and_also(at)
