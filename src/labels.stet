@@ -61,9 +61,7 @@ internal fn Labels.except(self, names: Set<Str>) -> List<read Label> {
   claim result == key_of(self, names)
 
   var others = List<read Label>()
-  for at, label in @items {
-    invariant others == @items[..at].filter(one => not names.has(one.name))
-
+  for label in @items {
     if not names.has(label.name) { others.push(label) }
   }
 
@@ -97,13 +95,8 @@ pub proof fn keys_compare_other_labels(a: Labels, b: Labels, ignored: Set<Str>) 
     ignored.has(label.name) or a.items.has(label) == b.items.has(label)
   }
 
-  prove key_of(a, ignored) == a.items.filter(label => not ignored.has(label.name)) by {
-    unfold key_of(a, ignored)
-  }
-
-  prove key_of(b, ignored) == b.items.filter(label => not ignored.has(label.name)) by {
-    unfold key_of(b, ignored)
-  }
+  prove key_of(a, ignored) == a.items.filter(label => not ignored.has(label.name))
+  prove key_of(b, ignored) == b.items.filter(label => not ignored.has(label.name))
 
   if every label: Label {
     ignored.has(label.name) or a.items.has(label) == b.items.has(label)
