@@ -82,7 +82,7 @@ fn print_latency(earlier: metriclines.Report, later: metriclines.Report) {
 
 | Step | What it gives |
 |-|-|
-| `change_between(earlier, later)` | A `Change`. Its `families` have the later report's order, help, lines and timestamps. Counters, buckets, sums and counts are later minus earlier, and gauges, untyped series and quantiles are the later ones. A series that's in the Set `new` or `restarted` gives its later numbers, as in `change.new.has(SeriesId { family: "latency", labels })`. All that couldn't be compared is in `left_out`. |
+| `change_between(earlier, later, ignored = [])` | A `Change`. Its `families` have the later report's order, help, lines and timestamps. Counters, buckets, sums and counts are later minus earlier, and gauges, untyped series and quantiles are the later ones. A series that's in the Set `new` or `restarted` gives its later numbers, as in `change.new.has(SeriesId { family: "latency", labels })`. All that couldn't be compared is in `left_out`. |
 | `totals(family, names)` | A `Family` with a series for each combination of the labels that are named, in order of appearance, with no timestamps or quantiles. It fails with a `BadTotal`, which has the `family`, the total's `labels` and an `obstacle`: `:other_bounds` if its histograms' bounds differ, or `:infinite_count`. |
 | `estimate(histogram, rank)` | An `Estimate`, whose `value` supposes that a bucket's observations are evenly spread. A bucket with no finite bound below starts at 0, or gives its own bound if that isn't positive. The +Inf bucket gives the highest finite bound, with `is_lower_limit` set. It's none if there are no observations or no finite bound, and fails with `BadRank` unless the rank is from 0 to 1. |
 
@@ -93,9 +93,34 @@ Each `Omission` in `left_out` has a `family`, a series' `labels` (none for a who
 | `:rejected` | a family that either report rejected |
 | `:other_type` | a family whose type differs |
 | `:gone` | a series that the later report lacks |
+| `:ambiguous` | a series that could be matched in more than one way, once labels are ignored |
 | `:earlier_timestamp` | a series whose timestamp went back |
 | `:other_bounds` | a histogram's series whose bounds differ |
 | `:not_finite` | a counter's series that's NaN or infinite in either report |
+
+### Ignoring a label
+A proxy may stamp each series with a label whose value changes between scrapes, so that every series looks gone and new. Name such labels, and a later series is matched with the earlier one of its family that agrees with it on all the others.
+
+```stet
+import acme/metriclines
+
+fn main() {
+  earlier = metriclines.parse("# TYPE req counter\n" + `req{path="/a",replica="a"} 1000000`)
+  later = metriclines.parse("# TYPE req counter\n" + `req{path="/a",replica="b"} 1000030`)
+  change = metriclines.change_between(earlier, later, ["replica"])
+  if change.families is [requests] and requests.metrics is :counter(all) {
+    for series in all { Console.print("{series.labels} {series.value}") }
+  }
+}
+```
+```text
+{path="/a",replica="b"} 30
+```
+
+- An ignored label may have another value, or be missing from either series.
+- Series keep all their labels. A matched pair goes by its later ones, in `restarted` and `left_out` too.
+- A histogram's bounds and a summary's quantiles aren't labels, so ignoring `le` or `quantile` does nothing to them.
+- **Only ignore a label that doesn't tell a report's series apart.** If one report has both `req{replica="a"}` and `req{replica="b"}`, and the other has any series that agrees with them, all of them are left out as `:ambiguous`. That's so even if both reports have the same two.
 
 ## Limits
 - **A restart that has already passed the earlier numbers isn't seen.** If a counter was 5, and has restarted and reached 8, the change is 3.
@@ -104,7 +129,7 @@ Each `Omission` in `left_out` has a `family`, a series' `labels` (none for a who
 - **A CR alone doesn't end a line.** A text with only CRs is one line, and if that starts with a comment or HELP, its samples are missed with no problem.
 - The steps expect what `parse` or another step gave. They don't check a `Report` or a `Family` that you built for repeated series or negative counters.
 
-NOTES.md has the finer rules. There's no limit on size, and the whole text is held in memory: a million lines take about a second and 100 to 400 MB, or 800 MB with five labels each. Very short lines take some 60 times their size, so limit what you read from a service that you don't trust. Each call of `family(name)` searches the whole report, so to visit every family, loop over `families`. A change takes up to about twice as long as parsing both reports, and totals and estimates take about as long as parsing one, or less.
+NOTES.md has the finer rules. There's no limit on size, and the whole text is held in memory: a million lines take about a second and 100 to 400 MB, or 800 MB with five labels each. Very short lines take some 60 times their size, so limit what you read from a service that you don't trust. Each call of `family(name)` searches the whole report, so to visit every family, loop over `families`. A change takes up to about twice as long as parsing both reports, and ignoring labels adds up to about a third. Totals and estimates take about as long as parsing one, or less.
 
 ## What's proved, and what's tested
 Proved of `parse`, for every text:
@@ -128,10 +153,11 @@ It's also proved that `Report.family` fails just when a problem names the family
 
 Besides examples, the tests try every byte in a name, every ASCII escape, and generated labels, numbers and help. They compare the line parser with a slow grammar, on lines with any one byte added, changed or lost. They also compare 2,000 shuffled and damaged texts with a slow model, which gives the families and each problem's line and reason. No other Prometheus parser has been compared.
 
-Proved of the three steps, for the reports of any two texts:
+Proved of the three steps, for the reports of any two texts, and any names to ignore:
 - They always end, and never panic, given enough memory.
-- Each series of either report is in the change, or `left_out` lists it or its family, and never both. A rejected family is always listed, and none of its series is given.
+- Each series of either report is in the change, or `left_out` lists it or its family, and never both. The one exception is the earlier series of a matched pair with different labels, for which the later one stands. That needs each to be the only one in its report that agrees with the other. A rejected family is always listed, and none of its series is given.
+- Each series in a change has a later series' labels. Its numbers are that one's own, or come from comparing it with an earlier series of its family that agrees on every label that you didn't name. With no names, that's one with the same labels.
 - No counter in a change or a total is negative. Their histograms keep the rule above, which is checked as each one is made.
 - An estimate is within the bounds of the lowest bucket that reaches its rank, and never falls as the rank rises, however floats are rounded. It's marked as a lower limit just for the +Inf bucket. It fails or is none in just the cases that are given above.
 
-**Which series are left out, and the numbers in the rest, are only tested.** So are the causes, that each is listed once, which series are new or restarted, how totals are grouped and when they fail, the order, help, lines and timestamps, and where in its bucket an estimate lies. The tests compare the changes and totals of 1,000 pairs of reports with a slow model, and try 100,000 families, series and labels.
+**Which series are left out, whether the rest are subtracted, and the arithmetic are only tested.** So are the causes, that each is listed once, which series are new or restarted, how totals are grouped and when they fail, the order, help, lines and timestamps, and where in its bucket an estimate lies. The tests compare the changes and totals of 1,000 pairs of reports with a slow model, and of 1,000 more with labels ignored, and try 100,000 families, series and labels.
