@@ -134,7 +134,7 @@ NOTES.md has the finer rules. There's no limit on size, and the whole text is he
 ## What's proved, and what's tested
 Proved of `parse`, for every text:
 - It always ends, and never panics, given enough memory.
-- You get exactly the sound families, once each. A family is sound if none of its own lines is bad and each of its series is consistent, so a problem elsewhere never costs you one. A line that two families could own counts as bad for both.
+- You get exactly the sound families, once each. A family is sound if none of its own lines is bad and each of its series is consistent, so a problem elsewhere never costs you one. A line that two families could own counts as bad for both. A line whose name can't be read belongs to none, so a sound family may lack a series or a bucket that was on it.
 - A family has the type and the help of its first valid TYPE and HELP lines. Each valid sample is in the series that its name and labels lead to, with its value and its timestamp, and a series has no other numbers.
 - No sample goes missing. Each line that isn't blank or a comment is in a family that you get, or has a problem of its own, or belongs to a family that a problem names.
 - The order of a line's labels doesn't change its series, and no two series of a family have equal `Labels`.
@@ -146,7 +146,7 @@ Proved of `parse`, for every text:
 It's also proved that `Report.family` fails just when a problem names the family, with the first such problem, and otherwise finds it if it's there, and that `Labels.get` finds just the label with that name. proved.stet states the rules from a caller's side, and src/meaning.stet defines their terms.
 
 **The proofs start from what the line parser makes of each line.** Reading a line's name, labels, numbers and help is only tested, and so is telling a malformed line from a good one. These are only tested too:
-- a problem's reason, its column, its message, and any other line that it mentions. Every duplicate is proved to be called one, but that nothing else is called one is only tested.
+- a problem's reason, its column, its message, and any other line that it mentions. A valid sample that repeats another is proved to be called a duplicate, and it's only tested that nothing else is.
 - which of a family's lines gets the problem when a series is incomplete or inconsistent, and which such problems are listed
 - the order of families and of series
 - printing `Labels`, and speed
@@ -155,9 +155,18 @@ Besides examples, the tests try every byte in a name, every ASCII escape, and ge
 
 Proved of the three steps, for the reports of any two texts, and any names to ignore:
 - They always end, and never panic, given enough memory.
-- Each series of either report is in the change, or `left_out` lists it or its family, and never both. The one exception is the earlier series of a matched pair with different labels, for which the later one stands. That needs each to be the only one in its report that agrees with the other. A rejected family is always listed, and none of its series is given.
-- Each series in a change has a later series' labels. Its numbers are that one's own, or come from comparing it with an earlier series of its family that agrees on every label that you didn't name. With no names, that's one with the same labels.
-- No counter in a change or a total is negative. Their histograms keep the rule above, which is checked as each one is made.
-- An estimate is within the bounds of the lowest bucket that reaches its rank, and never falls as the rank rises, however floats are rounded. It's marked as a lower limit just for the +Inf bucket. It fails or is none in just the cases that are given above.
+- Each series of either report is in the change, or `left_out` lists it or its family, and never both. If two series differ only in ignored labels, and each is the other's only match, the later one stands for both.
+- A rejected family is always listed, and none of its series is given. But a line whose name can't be read rejects no family, so check both reports' `problems` too.
+- Each series in a change has a later series' labels. Its numbers are that one's own, or come from comparing it with an earlier series of its family that agrees on every label that you didn't ignore.
+- No counter in a change or a total is negative. Their histograms' counts are finite, aren't negative, never fall and end at the total, which is checked as each one is made.
+- An estimate never falls as the rank rises. It's within the bounds of the lowest bucket whose count is above zero and at least rank times the total. That product is rounded as a float, so rank 0.55 of 100 is just over 55, and passes over a bucket whose count is 55.
+- An estimate is marked as a lower limit just for the +Inf bucket. It's none just if there are no observations or no finite bound, and fails just if the rank isn't from 0 to 1.
 
-**Which series are left out, whether the rest are subtracted, and the arithmetic are only tested.** So are the causes, that each is listed once, which series are new or restarted, how totals are grouped and when they fail, the order, help, lines and timestamps, and where in its bucket an estimate lies. The tests compare the changes and totals of 1,000 pairs of reports with a slow model, and of 1,000 more with labels ignored, and try 100,000 families, series and labels.
+**Which series are left out, whether the rest are subtracted, and the arithmetic are only tested.** So are these:
+- each omission's cause, and that it's listed once
+- which series are new or restarted
+- how totals are grouped, and when they fail
+- the order, help, lines and timestamps of a change or a total
+- where in its bucket an estimate lies
+
+The tests compare the changes and totals of 1,000 pairs of reports with a slow model, and of 1,000 more with labels ignored, and try 100,000 families, series and labels.
