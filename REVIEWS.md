@@ -22,3 +22,24 @@ Each of these follows from README.md or NOTES.md, and was seen. The likeliest to
 7. **An empty label that's dropped makes a series new.** A counter that goes from `n{p=""} 1000000` to `n 1000030` gives 1000030 as new, and the earlier one as gone. Prometheus takes them for one series.
 
 The limits that the owner has already settled behave as README.md says: an unseen restart, a fall from rounding, a text that's cut short, and a CR alone.
+
+## 2027-01-09, at b348be4
+**No bug was found.** This review looked where the one above didn't, from a project that adds the package.
+
+### What was tried
+- Plain, development and JavaScript builds, on 100 pairs of damaged texts of 300 families each, with timestamps beyond 2^53 and broken UTF-8. Their problems, changes, totals and estimates were all the same.
+- Numbers, exponents, timestamps, escapes and runs of blanks of ten million characters, and exponents that overflow 32 and 64 bits. Each was read or refused correctly, at once.
+- Twelve shapes of about 100,000 series, some made to collide in a weak hash: permuted values, subsets of empty labels, long shared prefixes, and one text split among three labels in every way. No change took longer than about parsing both reports, and ignoring a label added at most 41%. A million short bad lines took up to 77 times their size in memory.
+- A sound text cut at each of its 1,215 bytes, as the later scrape. The only restarts that came with no problem were from a cut inside a value, which README.md gives as a limit.
+- Texts in the style of the Go, Python, Micrometer and Dropwizard clients and of federation. They were written from memory, so no real exporter has been tried yet.
+- The steps in the other order, estimates at the ends of the float range, UTF-16, raw newlines in labels and help, `Labels` as a caller's key, and the demo.
+
+### For the owner to decide
+Each of these was seen, and none goes against README.md or NOTES.md. The likeliest to hurt is first. The seven above are still open.
+
+1. **Taking totals before the change gives a wrong number.** The counter `n` has `{p="a"}` going from 1000000 to 1000030, and `{p="b"}` restarting from 50 to 2. The change's total is 32. But put each scrape's totals in a `Report`, and their change is 1000032, marked as restarted. If `{p="b"}` is gone instead, it's 1000030, and nothing is listed as gone. README.md says that the steps "work alone or in a row". Should it say that the change has to come first?
+2. **A missing sum costs a whole family.** The summary `t` with two quantiles and `t_count 7.0` is rejected, and so is a histogram with just its buckets and count, though estimates don't use the sum. As far as I recall, Dropwizard's timers come like that, and so do the Python client's histograms with a negative bound. Should the sum be optional?
+3. **An empty earlier scrape gives lifetime counts, and no problem anywhere.** From an empty text to the counter `n 1000000`, the change is 1000000, marked as new. Checking both reports' `problems`, as README.md advises, doesn't catch a failed fetch that gave no body.
+4. **A damaged TYPE line gives its histogram's lifetime counts under other names.** If the later scrape has `# TYPE h histogramm`, `h` is listed as rejected, but the change also has `h_bucket`, `h_sum` and `h_count` as new untyped families. A count that went from 5 to 6 comes out as `h_count` 6. Should they be rejected with `h`?
+5. **Help that differs only by a blank costs the family.** `# HELP a text`, and the same line with a space at its end, reject `a`, and the two look alike in an editor. So do `# HELP b` and `# HELP b real`. Should a difference in help cost any numbers?
+6. **Printed labels keep a service's control characters.** A label's ESC, CR and NUL come out raw when an `Omission` is printed, as README.md's example does. So a service that isn't trusted can clear a terminal, or overwrite a line of a log on the screen. Should messages escape them?
