@@ -1,7 +1,7 @@
 # Notes
 
 ## Open questions
-- **What if series of one report differ only in ignored labels?** The ticket speaks of pairs, but a report may have both `n{replica="a"}` and `n{replica="b"}`. If the other report has a series that agrees with them, then here all of them are left out as ambiguous, in both reports. To pick one would go against rule 2, and to drop the other against rule 8. That's so even if some have exactly the same labels in both reports, since an ignored label's value may have changed. The other choice is to match those first, which keeps more series, but gives wrong numbers if two have swapped values.
+None.
 
 ## Rules that always hold
 1. The order in which I write a line's labels never changes which series it belongs to.
@@ -45,7 +45,7 @@
 - A counter that fell, a summary whose count fell, and a histogram whose subtracted counts would be negative or fall have restarted. They give their later numbers, as a new series does. There's no tolerance for a fall that only comes from rounding.
 - A later series matches the earlier one of its family that agrees with it on all the labels that aren't ignored. The order of the names to ignore doesn't matter, nor does repeating one, or giving one that no series has.
 - Ignoring `le` or `quantile` does nothing to bounds and quantiles, but does apply where those are ordinary labels.
-- Series that differ only in ignored labels aren't ambiguous if the other report has none that agrees with them. Each is then new, or gone. An ambiguous series that's in both reports is listed once.
+- Series that differ only in ignored labels are ambiguous even if both reports have the same two, since those may have swapped values. They aren't ambiguous if the other report has none that agrees with them, and each is then unmatched, or gone. An ambiguous series that's in both reports is listed once.
 - A family is left out if either report rejected it, or else if its type differs. A series is left out if it's gone, it's ambiguous, its timestamp went back, its bounds differ, or it's a counter that isn't finite. The first reason that applies is given, even for a series that's new or has restarted.
 - A rejected family is listed even if the other report doesn't mention it. A family that's only in the earlier report isn't given, and each of its series is listed as gone, so with no series it leaves no trace.
 - Untyped is a type like any other, and types are compared even if a family has no series.
