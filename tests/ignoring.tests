@@ -1,15 +1,7 @@
 // Changes that ignore some labels.
 
-import metriclines { Change, Report, change_between, estimate, parse }
-import ./scrapes { histogram_lines, listed, named, omitted, sound_report }
-
-// All that a change says: the series that it gives, and then what's new, restarted and left out.
-fn told(change: Change) -> List<Text> {
-  change.families.flat_map(family => listed(family).map(one => "{family.name}{one}"))
-    + named(change.new).map(one => "{one} new")
-    + named(change.restarted).map(one => "{one} restarted")
-    + omitted(change)
-}
+import metriclines { Report, change_between, estimate, parse }
+import ./scrapes { histogram_lines, named, sound_report, told }
 
 fn counters(lines: [Str]) -> Report {
   sound_report(["# TYPE req counter\n# TYPE n counter", lines.join("\n")])

@@ -54,3 +54,11 @@ pub fn omitted(change: Change) -> List<Text> {
     "{one.family}{labels} {one.cause.name}"
   })
 }
+
+// All that a change says: the series that it gives, and then what's new, restarted and left out.
+pub fn told(change: Change) -> List<Text> {
+  change.families.flat_map(family => listed(family).map(one => "{family.name}{one}"))
+    + named(change.new).map(one => "{one} new")
+    + named(change.restarted).map(one => "{one} restarted")
+    + omitted(change)
+}

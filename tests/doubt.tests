@@ -1,0 +1,44 @@
+// Changes from an earlier report that may have lost series.
+
+import metriclines { change_between, parse, totals }
+import ./scrapes { histogram_lines, listed, sound_report, told }
+
+test "after a failed fetch, only gauges and untyped series are new" {
+  later = sound_report([
+    "# TYPE n counter\nn 1000030",
+    "# TYPE g gauge\ng 3",
+    "u 4",
+    histogram_lines("h", "", "1: 1, +Inf: 2", 3.0),
+    "# TYPE s summary\ns_sum 5\ns_count 2",
+  ])
+
+  earlier = each("", "<html>Bad Gateway</html>", "Service Unavailable")
+  rejected: List<Text> = if earlier == "Service Unavailable" { ["Service rejected"] } else { [] }
+  change = change_between(parse(earlier), later)
+  expect change.families.map(family => family.name) == ["n", "g", "u", "h", "s"]
+  expect told(change)
+    == [`g{} 3`, `u{} 4`, `g{} new`, `u{} new`]
+      + rejected
+      + [`n{} in_doubt`, `h{} in_doubt`, `s{} in_doubt`]
+}
+
+test "a damaged line doesn't make its series new, and the others are still compared" {
+  earlier = parse(["# TYPE n counter", `n{p="a"} 1000000`, `n,{p="b"} 1000000`].join("\n"))
+  later = sound_report(["# TYPE n counter", `n{p="a"} 1000030`, `n{p="b"} 1000030`])
+  change = change_between(earlier, later, ["other"][..each(0, 1)])
+  expect told(change) == [`n{p="a"} 30`, `n{p="b"} in_doubt`]
+  expect listed(totals(change.families[0], [])) == [`{} 30`]
+  expect "{change.left_out[0]}"
+    == `n{p="b"}: the earlier report may have lost this series, so its change isn't known`
+}
+
+test "one sound family is enough, and only the earlier report can be in doubt" {
+  later = parse("# TYPE n counter\nn 5\n" + each("", "?"))
+  expect told(change_between(parse("# TYPE n counter"), later)) == [`n{} 5`, `n{} new`]
+  expect told(change_between(parse("u 1\nx 1\nx 2"), later))
+    == [`n{} 5`, `n{} new`, "x rejected", `u{} gone`]
+}
+
+test "a series that has another cause is listed once, with that" {
+  expect told(change_between(parse(""), parse("# TYPE n counter\nn NaN"))) == [`n{} not_finite`]
+}
