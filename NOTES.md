@@ -16,6 +16,7 @@ None.
 10. An estimate stays within its bucket's bounds, and never falls as the rank rises.
 11. Two series that differ in a label that I didn't name are never matched.
 12. If I name no labels to ignore, series are matched just when their labels are equal, and none is ambiguous.
+13. If the earlier report is in doubt, no series of a counter, a histogram or a summary is given as new. It's in doubt if it has a problem that names no family, or has no sound family.
 
 ## Other rules
 ### Parsing

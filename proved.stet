@@ -6,7 +6,7 @@ import ./src/changes { has_successor, is_change_of }
 import ./src/estimates { holds_rank, is_within, never_falls }
 import ./src/families {
   Family, Metrics, Series, has_no_negative_counter, has_series, have_no_negative_counter,
-  have_no_repeats, includes,
+  have_no_repeats, includes, has_labels, kind_of,
 }
 import ./src/histograms { Histogram }
 import ./src/kinds { Kind }
@@ -195,6 +195,38 @@ pub proof fn no_estimate_strays(histogram: Histogram, rank: F64, higher: F64) {
   }
 
   never_falls(histogram, rank, higher)
+}
+
+// Rule 13. No lifetime count is marked as new, and none is given unmarked either.
+pub proof fn doubt_makes_no_count_new(earlier: Report, later: Report, ignored: [Str]) {
+  spec change = change_between(earlier, later, ignored)
+  spec is_in_doubt = earlier.families.is_empty()
+    or any problem in earlier.problems { problem.family is none }
+
+  claim if is_in_doubt {
+    every one in change.new {
+      any family in later.families {
+        family.name == one.family and kind_of(family.metrics) is :gauge | :untyped
+      }
+    }
+  }
+
+  claim if is_in_doubt {
+    every family in change.families {
+      kind_of(family.metrics) is :gauge | :untyped
+        or has_only_matched_series(family, earlier.families, Set.of(ignored))
+    }
+  }
+}
+
+spec fn has_only_matched_series(family: Family, earlier: [Family], ignored: Set<Str>) -> Bool {
+  every labels: Labels {
+    if has_labels(family.metrics, labels) {
+      any other: Labels {
+        includes(earlier, family.name, other) and key_of(other, ignored) == key_of(labels, ignored)
+      }
+    }
+  }
 }
 
 spec fn sample_at(source: Source, index: Int) -> Placed? {

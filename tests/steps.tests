@@ -17,6 +17,8 @@ data Row {
 
 data Plain { name: Text, kind: Text, rows: List<Row>, is_rejected: Bool = false }
 
+data Scrape { families: List<Plain>, has_nameless_line: Bool }
+
 const kinds: List<Text> = ["counter", "histogram", "summary", "gauge", "untyped"]
 const tag_sets: List<List<Text>> = [[], [`x=""`], [`x="1"`], [`x="1"`, `y="1"`], [`y="1"`]]
 const steps: List<F64> = [0.0, 0.0, 0.1, 1.0, 1.0, 2.0, 5.0, 8e307, 8e307]
@@ -77,9 +79,17 @@ fn buckets_of(row: Row) -> Text {
   List.filled_by(row.bounds.size, i => "{row.bounds[i]}: {row.counts[i]}").join(", ")
 }
 
-fn report_of(families: [Plain]) -> Report {
+// Some fetches fail, and some texts have a line whose name can't be read.
+fn draw_scrape(edit rng: random.Rng) -> Scrape {
+  var families = draw_families(edit rng)
+  if rng.below(10) == 0 { families.retain(family => family.is_rejected) }
+  Scrape { families, has_nameless_line: rng.below(6) == 0 }
+}
+
+fn report_of(scrape: Scrape) -> Report {
   var text = ""
-  for family in families {
+  if scrape.has_nameless_line { text += "f0,\{x='2'} 1\n" }
+  for family in scrape.families {
     text += "# TYPE {family.name} {family.kind}\n"
     if family.is_rejected { text += "{family.name} ?\n" }
     for row in family.rows {
@@ -112,7 +122,7 @@ fn minus(now: Row, was: Row) -> Row {
   Row { ..now, counts, sum: now.sum - was.sum }
 }
 
-fn verdict(kind: Str, earlier: Row?, later: Row?) -> Str {
+fn verdict(kind: Str, earlier: Row?, later: Row?, is_in_doubt: Bool) -> Str {
   now = later else return "gone"
   was = earlier else now
   if was.timestamp_ms is some(a) and now.timestamp_ms is some(b) and b < a {
@@ -124,7 +134,14 @@ fn verdict(kind: Str, earlier: Row?, later: Row?) -> Str {
     return "not_finite"
   }
 
-  if earlier is none { return "new" }
+  if earlier is none {
+    return if is_in_doubt and kind is "counter" | "histogram" | "summary" {
+      "in_doubt"
+    } else {
+      "new"
+    }
+  }
+
   if kind == "gauge" or kind == "untyped" { return "as it is" }
   gains = minus(now, was).counts
   if gains[0] < 0.0 or gains != gains.sorted_by(x => x) { "restarted" } else { "subtracted" }
@@ -137,7 +154,9 @@ fn agreeing(rows: [Row], tags: [Text], ignored: [Text]) -> List<Row> {
 }
 
 // Returns the families, and a note for all that's new, restarted or left out.
-fn expected_change(earlier: [Plain], later: [Plain], ignored: [Text]) -> (List<Plain>, List<Text>) {
+fn expected_change(first: Scrape, second: Scrape, ignored: [Text]) -> (List<Plain>, List<Text>) {
+  (earlier, later) = (first.families, second.families)
+  is_in_doubt = first.has_nameless_line or earlier.all(family => family.is_rejected)
   var families = List<Plain>(), notes = List<Text>()
   for name in Set.of((later + earlier).map(family => family.name)) {
     was = earlier.filter(family => family.name == name)
@@ -158,7 +177,12 @@ fn expected_change(earlier: [Plain], later: [Plain], ignored: [Text]) -> (List<P
         b = new_rows.filter(row => row.tags == tags)
         pairs = a.size * rivals.size
         if pairs == 1 and b.is_empty() { continue }  // The pair goes by its later labels.
-        word = if pairs > 1 { "ambiguous" } else { verdict(kind, a.first(), b.first()) }
+        word = if pairs > 1 {
+          "ambiguous"
+        } else {
+          verdict(kind, a.first(), b.first(), is_in_doubt)
+        }
+
         if word == "subtracted" { rows.push(minus(b[0], a[0])) }
         if word is "as it is" | "new" | "restarted" { rows.push(b[0]) }
         if word is not "as it is" | "subtracted" { notes.push("{name}{braced(tags)} {word}") }
@@ -200,8 +224,8 @@ fn expected_totals(family: Plain, kept: [Text]) -> (Plain, List<Text>) {
 
 // Returns the last word of each note, so that a test can see what came up.
 fn check_steps(ignored: [Text], edit rng: random.Rng) -> List<Text> {
-  earlier = draw_families(edit rng)
-  later = draw_families(edit rng)
+  earlier = draw_scrape(edit rng)
+  later = draw_scrape(edit rng)
   change = change_between(report_of(earlier), report_of(later), ignored)
   (families, notes) = expected_change(earlier, later, ignored)
   expect change.families.map(one => (one.name, listed(one)))
@@ -217,7 +241,9 @@ fn check_steps(ignored: [Text], edit rng: random.Rng) -> List<Text> {
 
   for at, family in change.families { found.append(check_totals(family, families[at], edit rng)) }
   for at, family in report_of(later).families {
-    found.append(check_totals(family, later.filter(one => not one.is_rejected)[at], edit rng))
+    found.append(
+      check_totals(family, later.families.filter(one => not one.is_rejected)[at], edit rng)
+    )
   }
 
   found.map(note => copy (note.cut_last(' ').1 else note))
@@ -243,7 +269,7 @@ test "changes and totals are the model's" {
   }
 
   // New, restarted, each obstacle and each cause but :ambiguous has to come up.
-  expect seen.size == 10 and seen.all((_, times) => times >= 10)
+  expect seen.size == 11 and seen.all((_, times) => times >= 10)
 }
 
 fn draw_ignored(edit rng: random.Rng) -> List<Text> {
@@ -257,7 +283,7 @@ test "they're the model's when labels are ignored" {
     for word in check_steps(draw_ignored(edit rng), edit rng) { seen.increment(word) }
   }
 
-  expect seen.size == 11 and seen.all((_, times) => times >= 10)
+  expect seen.size == 12 and seen.all((_, times) => times >= 10)
 }
 
 // This gives `stet test --for` new reports.
