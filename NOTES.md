@@ -47,7 +47,7 @@ None.
 - A later series matches the earlier one of its family that agrees with it on all the labels that aren't ignored. The order of the names to ignore doesn't matter, nor does repeating one, or giving one that no series has.
 - Ignoring `le` or `quantile` does nothing to bounds and quantiles, but does apply where those are ordinary labels.
 - Series that differ only in ignored labels are ambiguous even if both reports have the same two, since those may have swapped values. They aren't ambiguous if the other report has none that agrees with them, and each is then unmatched, or gone. An ambiguous series that's in both reports is listed once.
-- A family is left out if either report rejected it, or else if its type differs. A series is left out if it's gone, it's ambiguous, its timestamp went back, its bounds differ, or it's a counter that isn't finite. The first reason that applies is given, even for a series that's new or has restarted.
+- A family is left out if either report rejected it, or else if its type differs. A series is left out if it's gone, it's ambiguous, its timestamp went back, its bounds differ, it's a counter that isn't finite, or rule 13 keeps it from being new. The first reason that applies is given, even for a series that's new or has restarted.
 - A rejected family is listed even if the other report doesn't mention it. A family that's only in the earlier report isn't given, and each of its series is listed as gone, so with no series it leaves no trace.
 - Untyped is a type like any other, and types are compared even if a family has no series.
 - A timestamp that went back leaves out a gauge or an untyped series too. One that stayed the same doesn't.

@@ -97,6 +97,9 @@ Each `Omission` in `left_out` has a `family`, a series' `labels` (none for a who
 | `:earlier_timestamp` | a series whose timestamp went back |
 | `:other_bounds` | a histogram's series whose bounds differ |
 | `:not_finite` | a counter's series that's NaN or infinite in either report |
+| `:in_doubt` | a series of a counter, a histogram or a summary that would have been new, if the earlier report is in doubt |
+
+The earlier report is in doubt if it has a problem that names no family, or has no sound family, as after a failed fetch. A series that it lacks may then have been counting for a long time, so its change isn't known. Its family is still given, and so are matched series, gauges and untyped series.
 
 ### Ignoring a label
 A proxy may stamp each series with a label whose value changes between scrapes, so that every series looks gone and new. Name such labels, and a later series is matched with the earlier one of its family that agrees with it on all the others.
@@ -124,6 +127,7 @@ fn main() {
 
 ## Limits
 - **A restart that has already passed the earlier numbers isn't seen.** If a counter was 5, and has restarted and reached 8, the change is 3.
+- **An earlier text that lost whole lines, and looks sound, still makes their series new.** Nothing puts it in doubt, so they give their lifetime counts.
 - **A fall that only comes from rounding is a restart too.** Counts are subtracted as 64-bit floats, with no tolerance. If buckets go from 0.1 and 1.1 to 0.3 and 1.3, the second difference is just under the first, so the histogram is marked as restarted and gives its later numbers. Whole counts up to 2^53 are exact.
 - **A text that's cut short may look sound.** The last line needs no newline, so `a 1234` cut to `a 12` gives 12 and no problem, and a change may take that for a restart. Check that a download is whole before you parse it.
 - **A CR alone doesn't end a line.** A text with only CRs is one line, and if that starts with a comment or HELP, its samples are missed with no problem.
@@ -158,13 +162,14 @@ Proved of the three steps, for the reports of any two texts, and any names to ig
 - Each series of either report is in the change, or `left_out` lists it or its family, and never both. If two series differ only in ignored labels, and each is the other's only match, the later one stands for both.
 - A rejected family is always listed, and none of its series is given. But a line whose name can't be read rejects no family, so check both reports' `problems` too.
 - Each series in a change has a later series' labels. Its numbers are that one's own, or come from comparing it with an earlier series of its family that agrees on every label that you didn't ignore.
+- If the earlier report is in doubt, no series of a counter, a histogram or a summary is marked as new, and each one that's given has an earlier series that agrees with it.
 - No counter in a change or a total is negative. Their histograms' counts are finite, aren't negative, never fall and end at the total, which is checked as each one is made.
 - An estimate never falls as the rank rises. It's within the bounds of the lowest bucket whose count is above zero and at least rank times the total. That product is rounded as a float, so rank 0.55 of 100 is just over 55, and passes over a bucket whose count is 55.
 - An estimate is marked as a lower limit just for the +Inf bucket. It's none just if there are no observations or no finite bound, and fails just if the rank isn't from 0 to 1.
 
 **Which series are left out, whether the rest are subtracted, and the arithmetic are only tested.** So are these:
 - each omission's cause, and that it's listed once
-- which series are new or restarted
+- which series have restarted, and which others are new
 - how totals are grouped, and when they fail
 - the order, help, lines and timestamps of a change or a total
 - where in its bucket an estimate lies

@@ -104,7 +104,18 @@ pub fn change_between(earlier: Report, later: Report, ignored: [Str] = []) -> Ch
   claim never panics
 
   rejected = earlier.rejected().union(later.rejected())
-  changes.between(earlier.families, later.families, rejected, Set.of(ignored))
+  changes.between(
+    earlier.families,
+    later.families,
+    rejected,
+    Set.of(ignored),
+    earlier.is_in_doubt(),
+  )
+}
+
+// It may have lost series that nothing in it names, as it would after a failed fetch.
+fn Report.is_in_doubt(self) -> Bool {
+  @families.is_empty() or @problems.any(problem => problem.family is none)
 }
 
 fn Report.rejected(self) -> Set<Str> {

@@ -6,7 +6,7 @@ import ./src/changes { has_successor, is_change_of }
 import ./src/estimates { holds_rank, is_within, never_falls }
 import ./src/families {
   Family, Metrics, Series, has_no_negative_counter, has_series, have_no_negative_counter,
-  have_no_repeats, includes, has_labels, kind_of,
+  have_no_repeats, includes,
 }
 import ./src/histograms { Histogram }
 import ./src/kinds { Kind }
@@ -204,28 +204,7 @@ pub proof fn doubt_makes_no_count_new(earlier: Report, later: Report, ignored: [
     or any problem in earlier.problems { problem.family is none }
 
   claim if is_in_doubt {
-    every one in change.new {
-      any family in later.families {
-        family.name == one.family and kind_of(family.metrics) is :gauge | :untyped
-      }
-    }
-  }
-
-  claim if is_in_doubt {
-    every family in change.families {
-      kind_of(family.metrics) is :gauge | :untyped
-        or has_only_matched_series(family, earlier.families, Set.of(ignored))
-    }
-  }
-}
-
-spec fn has_only_matched_series(family: Family, earlier: [Family], ignored: Set<Str>) -> Bool {
-  every labels: Labels {
-    if has_labels(family.metrics, labels) {
-      any other: Labels {
-        includes(earlier, family.name, other) and key_of(other, ignored) == key_of(labels, ignored)
-      }
-    }
+    change.has_no_new_count(earlier.families, later.families, Set.of(ignored))
   }
 }
 

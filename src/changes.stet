@@ -5,7 +5,7 @@ part proofs/changes
 import ./differences { Cause, Outcome, of_counter, of_gauge, of_histogram, of_summary, outcome_of }
 import ./families {
   Family, Metrics, Series, are_distinct, has_distinct_series, has_labels, has_no_negative_counter,
-  have_no_negative_counter, have_no_repeats, includes, is_among,
+  have_no_negative_counter, have_no_repeats, includes, is_among, kind_of,
 }
 import ./labels { Label, Labels, key_of }
 import ./matching { count_with, match_series }
@@ -41,12 +41,44 @@ pub spec fn is_omitted(left_out: [Omission], family: Str, labels: Labels) -> Boo
   }
 }
 
-// Takes the sound families of each report, and the names that either one rejected.
+// Only gauges and untyped series are marked as new, and every other series that's given has a
+// match.
+pub spec fn Change.has_no_new_count(
+  self,
+  earlier: [Family],
+  later: [Family],
+  ignored: Set<Str>,
+) -> Bool {
+  every one in @new {
+    any family in later {
+      family.name == one.family and not accumulates(family.metrics)
+    }
+  }
+    and every family in @families {
+      if accumulates(family.metrics) {
+        every labels: Labels {
+          if has_labels(family.metrics, labels) {
+            any other: Labels {
+              includes(earlier, family.name, other)
+                and key_of(other, ignored) == key_of(labels, ignored)
+            }
+          }
+        }
+      }
+    }
+}
+
+// Its numbers count from the service's start.
+spec fn accumulates(metrics: Metrics) -> Bool { kind_of(metrics) is not :gauge | :untyped }
+
+// Takes the sound families of each report, the names that either one rejected, and whether the
+// earlier one is in doubt.
 pub fn between(
   earlier: [Family],
   later: [Family],
   rejected: Set<Str>,
   ignored: Set<Str>,
+  is_in_doubt: Bool,
 ) -> Change {
   claim if have_no_repeats(earlier) and have_no_repeats(later) {
     every name: Str, labels: Labels {
@@ -59,10 +91,11 @@ pub fn between(
 
   claim every family in result.families { is_change_of(family, earlier, later, ignored) }
   claim if have_no_negative_counter(later) { have_no_negative_counter(result.families) }
+  claim if is_in_doubt { result.has_no_new_count(earlier, later, ignored) }
 
   var change = Change { families: [], new: Set(), restarted: Set(), left_out: [] }
   for name in rejected {
-    invariant change.families.is_empty()
+    invariant change.families.is_empty() and change.new.is_empty()
     invariant every other: Str, labels: Labels {
       is_omitted(change.left_out, other, labels) == (rejected.has(other) and not _rest.has(other))
     }
@@ -74,6 +107,7 @@ pub fn between(
   for at, family in later {
     invariant if have_no_negative_counter(later) { have_no_negative_counter(change.families) }
     invariant every made in change.families { is_change_of(made, earlier, later, ignored) }
+    invariant if is_in_doubt { change.has_no_new_count(earlier, later, ignored) }
     invariant change.has_done(
       earlier,
       later,
@@ -90,7 +124,7 @@ pub fn between(
       emptied(family.metrics)
     }
 
-    if change.compare(name, before, family.metrics, ignored) is some(metrics) {
+    if change.compare(name, before, family.metrics, ignored, is_in_doubt) is some(metrics) {
       change.families.push(Family { name, help: family.help, metrics })
     }
   }
@@ -99,6 +133,7 @@ pub fn between(
   for at, family in earlier {
     invariant if have_no_negative_counter(later) { have_no_negative_counter(change.families) }
     invariant every made in change.families { is_change_of(made, earlier, later, ignored) }
+    invariant if is_in_doubt { change.has_no_new_count(earlier, later, ignored) }
     invariant change.has_done(
       earlier,
       later,
@@ -108,7 +143,7 @@ pub fn between(
     )
 
     if rejected.has(family.name) or in_later.has(family.name) { continue }
-    _ = change.compare(family.name, family.metrics, emptied(family.metrics), ignored)
+    _ = change.compare(family.name, family.metrics, emptied(family.metrics), ignored, is_in_doubt)
   }
 
   change
@@ -135,9 +170,20 @@ fn Change.compare(
   earlier: Metrics,
   later: Metrics,
   ignored: Set<Str>,
+  is_in_doubt: Bool,
 ) -> Metrics? {
   claim identical(@families, old @families)
   claim if result is some(given) { is_made_of(given, earlier, later, ignored) }
+  claim @has_marked_new(
+    old @new,
+    family,
+    labels => not (is_in_doubt and accumulates(later)) and has_labels(later, labels),
+  )
+  claim if is_in_doubt and accumulates(later) and result is some(given) {
+    are_matched(given, earlier, ignored)
+  }
+
+  claim if result is some(given) { kind_of(given) == kind_of(later) }
   claim if has_no_negative_counter(later) and result is some(given) {
     has_no_negative_counter(given)
   }
@@ -156,13 +202,16 @@ fn Change.compare(
     )
   }
 
+  // A gauge or an untyped series gives its later value either way, so doubt doesn't matter to it.
   match (earlier, later) {
-    (:counter(a), :counter(b)) => :counter(@compare_series(family, a, b, ignored, of_counter))
-    (:gauge(a), :gauge(b)) => :gauge(@compare_series(family, a, b, ignored, of_gauge))
+    (:counter(a), :counter(b)) =>
+      :counter(@compare_series(family, a, b, ignored, is_in_doubt, of_counter))
+    (:gauge(a), :gauge(b)) => :gauge(@compare_series(family, a, b, ignored, false, of_gauge))
     (:histogram(a), :histogram(b)) =>
-      :histogram(@compare_series(family, a, b, ignored, of_histogram))
-    (:summary(a), :summary(b)) => :summary(@compare_series(family, a, b, ignored, of_summary))
-    (:untyped(a), :untyped(b)) => :untyped(@compare_series(family, a, b, ignored, of_gauge))
+      :histogram(@compare_series(family, a, b, ignored, is_in_doubt, of_histogram))
+    (:summary(a), :summary(b)) =>
+      :summary(@compare_series(family, a, b, ignored, is_in_doubt, of_summary))
+    (:untyped(a), :untyped(b)) => :untyped(@compare_series(family, a, b, ignored, false, of_gauge))
     else => {
       @leave_out(family, none, :other_type)
       none
@@ -177,10 +226,16 @@ fn Change.compare_series<T: Owned + Copy>(
   earlier: [Series<T>],
   later: [Series<T>],
   ignored: Set<Str>,
+  is_in_doubt: Bool,
   rule: fn(read T?, T) -> Outcome<T>,
 ) -> List<Series<T>> {
   claim identical(@families, old @families)
   claim every one in result { comes_from(one, earlier, later, ignored, rule) }
+  claim @has_marked_new(old @new, family, labels => not is_in_doubt and is_among(labels, later))
+  claim if is_in_doubt {
+    every one in result { has_match(one.labels, earlier, ignored) }
+  }
+
   claim if are_distinct(later) {
     @has_left_out(
       old @left_out,
@@ -192,9 +247,9 @@ fn Change.compare_series<T: Owned + Copy>(
   }
 
   if ignored.is_empty() {
-    @compare_exactly(family, earlier, later, rule)
+    @compare_exactly(family, earlier, later, is_in_doubt, rule)
   } else {
-    @compare_ignoring(family, earlier, later, ignored, rule)
+    @compare_ignoring(family, earlier, later, ignored, is_in_doubt, rule)
   }
 }
 
@@ -204,10 +259,16 @@ fn Change.compare_exactly<T: Owned + Copy>(
   family: Str,
   earlier: [Series<T>],
   later: [Series<T>],
+  is_in_doubt: Bool,
   rule: fn(read T?, T) -> Outcome<T>,
 ) -> List<Series<T>> {
   claim identical(@families, old @families)
   claim every one in result { comes_from(one, earlier, later, Set(), rule) }
+  claim @has_marked_new(old @new, family, labels => not is_in_doubt and is_among(labels, later))
+  claim if is_in_doubt {
+    every one in result { has_match(one.labels, earlier, Set()) }
+  }
+
   claim if are_distinct(later) {
     @has_left_out(
       old @left_out,
@@ -221,6 +282,15 @@ fn Change.compare_exactly<T: Owned + Copy>(
   for at, one in later {
     invariant identical(@families, old @families)
     invariant every made in given { comes_from(made, earlier, later[..at], Set(), rule) }
+    invariant @has_marked_new(
+      old @new,
+      family,
+      labels => not is_in_doubt and is_among(labels, later),
+    )
+    invariant if is_in_doubt {
+      every made in given { has_match(made.labels, earlier, Set()) }
+    }
+
     invariant every labels: Labels {
       if unmatched.get(labels.items) is some(found) { is_found(found, labels, earlier) }
     }
@@ -234,7 +304,7 @@ fn Change.compare_exactly<T: Owned + Copy>(
     }
 
     outcome = outcome_of(unmatched.swap_remove(one.labels.items), one, rule)
-    @record(family, one, outcome, edit given)
+    @record(family, one, outcome, is_in_doubt, edit given)
   }
 
   spec compared = @left_out
@@ -254,10 +324,16 @@ fn Change.compare_ignoring<T: Owned + Copy>(
   earlier: [Series<T>],
   later: [Series<T>],
   ignored: Set<Str>,
+  is_in_doubt: Bool,
   rule: fn(read T?, T) -> Outcome<T>,
 ) -> List<Series<T>> {
   claim identical(@families, old @families)
   claim every one in result { comes_from(one, earlier, later, ignored, rule) }
+  claim @has_marked_new(old @new, family, labels => not is_in_doubt and is_among(labels, later))
+  claim if is_in_doubt {
+    every one in result { has_match(one.labels, earlier, ignored) }
+  }
+
   claim if are_distinct(later) {
     @has_left_out(
       old @left_out,
@@ -274,6 +350,15 @@ fn Change.compare_ignoring<T: Owned + Copy>(
   for at, one in later {
     invariant identical(@families, old @families)
     invariant every made in given { comes_from(made, earlier, later[..at], ignored, rule) }
+    invariant @has_marked_new(
+      old @new,
+      family,
+      labels => not is_in_doubt and is_among(labels, later),
+    )
+    invariant if is_in_doubt {
+      every made in given { has_match(made.labels, earlier, ignored) }
+    }
+
     invariant every labels: Labels {
       ambiguous.has(labels.items) == any i in 0..at {
         later[i].labels == labels and matches.of_later[i] is :ambiguous
@@ -293,7 +378,7 @@ fn Change.compare_ignoring<T: Owned + Copy>(
       }
     }
 
-    @record(family, one, outcome, edit given)
+    @record(family, one, outcome, is_in_doubt, edit given)
   }
 
   spec compared = @left_out
@@ -324,10 +409,12 @@ fn Change.record<T: Owned + Copy>(
   family: Str,
   one: Series<T>,
   take outcome: Outcome<T>,
+  is_in_doubt: Bool,
   edit given: List<Series<T>>,
 ) {
   match take outcome {
     :continued(value) => given.push(Series { ..one, value })
+    :new if is_in_doubt => @leave_out(family, one.labels, :in_doubt)
     :new => {
       @new.put(SeriesId { family, labels: one.labels })
       given.push(one)

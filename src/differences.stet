@@ -14,6 +14,7 @@ pub table Cause     | message: Str {
   earlier_timestamp | "this series' timestamp went back"
   other_bounds      | "this histogram's bounds differ between the reports"
   not_finite        | "this counter is NaN or infinite in one of the reports"
+  in_doubt          | "the earlier report may have lost this series, so its change isn't known"
 }
 
 Cause is Shown {

@@ -42,6 +42,32 @@ spec fn Change.has_left_out(
   }
 }
 
+// All that's marked as new was so before, or is among the chosen series of this family.
+spec fn Change.has_marked_new(
+  self,
+  before: Set<SeriesId>,
+  family: Str,
+  is_chosen: fn(Labels) -> Bool,
+) -> Bool {
+  every one in @new {
+    before.has(one) or (one.family == family and is_chosen(one.labels))
+  }
+}
+
+spec fn has_match<T: Owned>(labels: Labels, earlier: [Series<T>], ignored: Set<Str>) -> Bool {
+  any before in earlier { key_of(before.labels, ignored) == key_of(labels, ignored) }
+}
+
+spec fn are_matched(given: Metrics, earlier: Metrics, ignored: Set<Str>) -> Bool {
+  every labels: Labels {
+    if has_labels(given, labels) {
+      any other: Labels {
+        has_labels(earlier, other) and key_of(other, ignored) == key_of(labels, ignored)
+      }
+    }
+  }
+}
+
 spec fn is_lost<T: Owned>(labels: Labels, before: [Series<T>], after: [Series<T>]) -> Bool {
   is_among(labels, before) and not is_among(labels, after)
 }
