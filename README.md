@@ -58,7 +58,7 @@ demo/main.stet handles every type of family. To try it:
 - No other suffix joins a family. Beside a gauge `x`, `x_count` is a family of its own.
 
 ## Between two scrapes
-Counters and histograms count from a service's start, so one report says little. These three steps work alone or in a row. Here they give each path's requests since the last scrape, and their 99th percentile.
+Counters and histograms count from a service's start, so one report says little. Each of these three steps works alone, but to combine them, **take the change first**, then its totals, and then an estimate. Here they give each path's requests since the last scrape, and their 99th percentile.
 
 ```stet
 import acme/metriclines
@@ -126,12 +126,13 @@ fn main() {
 - **Only ignore a label that doesn't tell a report's series apart.** If one report has both `req{replica="a"}` and `req{replica="b"}`, and the other has any series that agrees with them, all of them are left out as `:ambiguous`. That's so even if both reports have the same two.
 
 ## Limits
+- **The change between two scrapes' totals can be wrong,** since a total can't show which of its series restarted or went. If one series rises from 1000000 to 1000030, and another restarts from 50 and reaches 2, the total of the change is 32. But the change between the totals is 1000032, marked as restarted. If the others rise by more than was lost, it's too low instead, and isn't marked.
 - **A restart that has already passed the earlier numbers isn't seen.** If a counter was 5, and has restarted and reached 8, the change is 3.
 - **An earlier text that lost whole lines, and looks sound, still makes their series new.** Nothing puts it in doubt, so they give their lifetime counts.
 - **A fall that only comes from rounding is a restart too.** Counts are subtracted as 64-bit floats, with no tolerance. If buckets go from 0.1 and 1.1 to 0.3 and 1.3, the second difference is just under the first, so the histogram is marked as restarted and gives its later numbers. Whole counts up to 2^53 are exact.
 - **A text that's cut short may look sound.** The last line needs no newline, so `a 1234` cut to `a 12` gives 12 and no problem, and a change may take that for a restart. Check that a download is whole before you parse it.
 - **A CR alone doesn't end a line.** A text with only CRs is one line, and if that starts with a comment or HELP, its samples are missed with no problem.
-- The steps expect what `parse` or another step gave. They don't check a `Report` or a `Family` that you built for repeated series or negative counters.
+- The steps expect what `parse` or an earlier step gave. They don't check a `Report` or a `Family` that you built for repeated series or negative counters.
 
 NOTES.md has the finer rules. There's no limit on size, and the whole text is held in memory: a million lines take about a second and 100 to 400 MB, or 800 MB with five labels each. Very short lines take some 60 times their size, so limit what you read from a service that you don't trust. Each call of `family(name)` searches the whole report, so to visit every family, loop over `families`. A change takes up to about twice as long as parsing both reports, and ignoring labels adds up to about a third. Totals and estimates take about as long as parsing one, or less.
 

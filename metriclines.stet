@@ -129,7 +129,8 @@ fn Report.rejected(self) -> Set<Str> {
   names
 }
 
-// Adds up the series that agree on the labels with these names, and drops their other labels.
+// Adds up the series that agree on the labels with these names, and drops their other labels. Take
+// a change before its totals, since they can't show which series restarted or went.
 pub fn totals(family: Family, kept: [Str]) -> Family fails BadTotal {
   claim terminates
   claim never panics

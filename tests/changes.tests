@@ -1,5 +1,5 @@
 import metriclines { Change, Omission, Report, SeriesId, change_between, estimate, parse, totals }
-import ./scrapes { histogram_lines, listed, named, omitted, sound_report }
+import ./scrapes { histogram_lines, listed, named, omitted, sound_report, told }
 
 test "counters and a gauge" {
   earlier = sound_report([
@@ -146,4 +146,16 @@ test "the order, the help, the lines and the timestamps are the later report's" 
     parse("b 2 7\n# HELP b New.\n# TYPE d summary\na\{k='2'} 3 9\na\{k='1'} 4\n# TYPE a counter")
   expect change_between(parse(earlier), later)
     == Change { families: later.families, new: Set(), restarted: Set(), left_out: [] }
+}
+
+fn totaled(report: Report) -> Report {
+  Report { ..report, families: [totals(report.families[0], [])] }
+}
+
+// README.md gives these numbers.
+test "totals hide a restart, so the change has to come first" {
+  earlier = sound_report(["# TYPE n counter", `n{p="a"} 1000000`, `n{p="b"} 50`])
+  later = sound_report(["# TYPE n counter", `n{p="a"} 1000030`, `n{p="b"} 2`])
+  expect listed(totals(change_between(earlier, later).families[0], [])) == [`{} 32`]
+  expect told(change_between(totaled(earlier), totaled(later))) == [`n{} 1000032`, `n{} restarted`]
 }
