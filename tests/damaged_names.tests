@@ -66,3 +66,27 @@ test "only a histogram has buckets" {
   (name, kind) = each(("g", "summary"), ("g_bucket", "histogram"), ("g_bucket", "gauge"))
   expect names_in(parse("# TYPE {name} {kind}\ng_bucket, 1")) == [name]
 }
+
+// Spelled out, so that it shares nothing with the parser's sets.
+const name_bytes = "abcdefghijklmnopqrstuvwxyzABCDEFGHIJKLMNOPQRSTUVWXYZ0123456789_:"
+
+test "no damage that leaves a bucket's name whole gives a histogram with a bucket missing" {
+  name = "h_bucket"
+  rest = each(`{le="2"} 10`, ` { le = '2' , } 10`).bytes
+  for at in 0..=rest.size {
+    (before, after, past) = (rest[..at], rest[at..], rest[min(at + 1, rest.size)..])
+    var damaged: List<List<u8>> = [copy before, concat([before, past])]
+    for code in 0..256 {
+      damaged.push(concat([before, [u8(code)], after]))
+      damaged.push(concat([before, [u8(code)], past]))
+    }
+
+    for tail in damaged {
+      if tail is [next, ..] and name_bytes.bytes.has(next) { continue }
+      report = with_second_line(concat([name, tail]))
+      is_whole = report.families[0].metrics is :histogram([one]) and one.value.buckets.size == 4
+      is_rejected = names_in(report) == ["u"] and report.problems.any(one => one.family == "h")
+      expect (tail.utf8_lossy(), is_whole or is_rejected) == (tail.utf8_lossy(), true)
+    }
+  }
+}

@@ -81,6 +81,8 @@ fn owners(lines: [Line], line: Line) -> List<Text> {
         }
       }
 
+      is_bucket = found.any(family => row.name == "{family}_bucket")
+      if not row.after_name.is_empty() and not is_bucket { return [] }
       if found.is_empty() { [row.name] } else { found.keys().sorted() }
     }
   }
@@ -88,6 +90,7 @@ fn owners(lines: [Line], line: Line) -> List<Text> {
 
 fn entry_of(row: Row, line: Int, family: Str, kind: Str) -> Entry fails Reason {
   (_, part) = parts_of(family, kind).first_where(one => one.0 == row.name) else fail :needs_suffix
+  if not row.after_name.is_empty() { fail malformed(:bad_metric_name) }
   if row.is_garbled { fail malformed(:bad_value) }
 
   label = if kind == "histogram" { "le" } else if kind == "summary" { "quantile" } else { "" }
@@ -109,11 +112,11 @@ fn read_lines(lines: [Line]) -> (List<Entry>, List<Problem>) {
   var entries = List<Entry>(), problems = List<Problem>()
   for index, said in lines {
     line = index + 1
-    if said is :nameless(_) {
+    families = owners(lines, said)
+    if families.is_empty() and said is not :ignored(_) {
       problems.push(Problem { line, family: none, reason: malformed(:bad_metric_name) })
     }
 
-    families = owners(lines, said)
     for family in families {
       {
         if families.first_where(other => other != family) is some(other) {

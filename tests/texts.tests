@@ -11,6 +11,7 @@ pub data Row {
   value: F64,
   timestamp_ms: Int?,
   is_garbled: Bool = false,
+  after_name: Text = "",  // Anything here makes the name unreadable.
 }
 
 pub type Line =
@@ -110,7 +111,7 @@ fn damage(edit rows: List<Row>, edit rng: random.Rng) {
   if rows.is_empty() { return }
   at = rng.below(rows.size)
   level_label = pick<Text>(["le", "quantile"], edit rng)
-  match rng.below(11) {
+  match rng.below(13) {
     0 => _ = rows.remove(at)
     1 => rows.push(copy rows[at])
     2 => rows.push(Row { ..rows[at], value: draw_value(edit rng) })
@@ -125,6 +126,7 @@ fn damage(edit rows: List<Row>, edit rng: random.Rng) {
     }
     7 => rows[at].timestamp_ms = 1
     8 => rows[at].is_garbled = true
+    9 | 10 => rows[at].after_name = pick<Text>([",", ".x", "é", "\r"], edit rng)
     else => rows[at].value = draw_value(edit rng)
   }
 }
@@ -161,7 +163,7 @@ fn print_row(row: Row, edit rng: random.Rng) -> Text {
   braces = if labels.is_empty() and rng.below(2) == 0 { "" } else { "\{{labels.join(",")}}" }
   value = if row.is_garbled { "?{row.value}" } else { "{row.value}" }
   timestamp = if row.timestamp_ms is some(ms) { " {ms}" } else { "" }
-  "{row.name}{braces} {value}{timestamp}{blanks(edit rng)}"
+  "{row.name}{row.after_name}{braces} {value}{timestamp}{blanks(edit rng)}"
 }
 
 fn escaped(text: Str) -> Text { text.replace(`\`, `\\`).replace("\n", `\n`) }
