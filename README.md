@@ -47,7 +47,7 @@ demo/main.stet handles every type of family. To try it:
 | `Labels` | `get(name)`, and `items` in order of name. They can be compared, printed and used as a Map's key. `Labels.of` makes your own. |
 | `Histogram` | `buckets` in rising order, each with a `bound` and a cumulative `count`, and `sum` and `count` |
 | `Summary` | `quantiles` in rising order, each with a `rank` and a `value`, and `sum` and `count` |
-| `Problem` | `line`, the `family` if its name could be read, and a `reason` to match on (see src/problems.stet). A syntax error also has a column, in bytes. It prints as a message. |
+| `Problem` | `line`, the `family` if the line could be put down to one, and a `reason` to match on (see src/problems.stet). A syntax error also has a column, in bytes. It prints as a message. |
 
 ## What it accepts
 - A sample is a name, optional labels in braces, a value, and an optional timestamp in milliseconds. A value is a decimal number, `+Inf`, `-Inf` or `NaN`.
@@ -56,6 +56,7 @@ demo/main.stet handles every type of family. To try it:
 - Each series of a histogram `x` needs `x_sum`, `x_count`, and `x_bucket` lines with an `le` label, one of which is `+Inf`.
 - Each series of a summary `x` needs `x_sum` and `x_count`, and may have `x` lines with a `quantile` label from 0 to 1.
 - No other suffix joins a family. Beside a gauge `x`, `x_count` is a family of its own.
+- A line whose name can't be read is reported, and rejects no family. The exception is a sample that starts with a histogram's `x_bucket`, and then a character that can't be in a name, as in `x_bucket,{le="2"} 10`. That's a malformed bucket line, and rejects `x`.
 
 ## Between two scrapes
 Counters and histograms count from a service's start, so one report says little. Each of these three steps works alone, but to combine them, **take the change first**, then its totals, and then an estimate. Here they give each path's requests since the last scrape, and their 99th percentile.
@@ -131,6 +132,7 @@ fn main() {
 - **An earlier text that lost whole lines, and looks sound, still makes their series new.** Nothing puts it in doubt, so they give their lifetime counts.
 - **A fall that only comes from rounding is a restart too.** Counts are subtracted as 64-bit floats, with no tolerance. If buckets go from 0.1 and 1.1 to 0.3 and 1.3, the second difference is just under the first, so the histogram is marked as restarted and gives its later numbers. Whole counts up to 2^53 are exact.
 - **A text that's cut short may look sound.** The last line needs no newline, so `a 1234` cut to `a 12` gives 12 and no problem, and a change may take that for a restart. Check that a download is whole before you parse it.
+- **Damage inside a name can still cost a bucket.** `h.bucket{le="2"} 10` and `h_bucketle="2"} 10` are reported with no family, and `h` is given without that bucket, so its estimates may be far off.
 - **A CR alone doesn't end a line.** A text with only CRs is one line, and if that starts with a comment or HELP, its samples are missed with no problem.
 - The steps expect what `parse` or an earlier step gave. They don't check a `Report` or a `Family` that you built for repeated series or negative counters.
 
@@ -139,7 +141,7 @@ NOTES.md has the finer rules. There's no limit on size, and the whole text is he
 ## What's proved, and what's tested
 Proved of `parse`, for every text:
 - It always ends, and never panics, given enough memory.
-- You get exactly the sound families, once each. A family is sound if none of its own lines is bad and each of its series is consistent, so a problem elsewhere never costs you one. A line that two families could own counts as bad for both. A line whose name can't be read belongs to none, so a sound family may lack a series or a bucket that was on it.
+- You get exactly the sound families, once each. A family is sound if none of its own lines is bad and each of its series is consistent, so a problem elsewhere never costs you one. A line that two families could own counts as bad for both. A line whose name can't be read belongs to none, unless the part before the damage is a histogram's `x_bucket`, and then `x` is rejected. So a sound family may lack a series or a bucket that was on such a line.
 - A family has the type and the help of its first valid TYPE and HELP lines. Each valid sample is in the series that its name and labels lead to, with its value and its timestamp, and a series has no other numbers.
 - No sample goes missing. Each line that isn't blank or a comment is in a family that you get, or has a problem of its own, or belongs to a family that a problem names.
 - The order of a line's labels doesn't change its series, and no two series of a family have equal `Labels`.
@@ -150,7 +152,7 @@ Proved of `parse`, for every text:
 
 It's also proved that `Report.family` fails just when a problem names the family, with the first such problem, and otherwise finds it if it's there, and that `Labels.get` finds just the label with that name. proved.stet states the rules from a caller's side, and src/meaning.stet defines their terms.
 
-**The proofs start from what the line parser makes of each line.** Reading a line's name, labels, numbers and help is only tested, and so is telling a malformed line from a good one. These are only tested too:
+**The proofs start from what the line parser makes of each line.** Reading a line's name or the start of a damaged one, its labels, numbers and help is only tested, and so is telling a malformed line from a good one. These are only tested too:
 - a problem's reason, its column, its message, and any other line that it mentions. A valid sample that repeats another is proved to be called a duplicate, and it's only tested that nothing else is.
 - which of a family's lines gets the problem when a series is incomplete or inconsistent, and which such problems are listed
 - the order of families and of series
@@ -161,7 +163,7 @@ Besides examples, the tests try every byte in a name, every ASCII escape, and ge
 Proved of the three steps, for the reports of any two texts, and any names to ignore:
 - They always end, and never panic, given enough memory.
 - Each series of either report is in the change, or `left_out` lists it or its family, and never both. If two series differ only in ignored labels, and each is the other's only match, the later one stands for both.
-- A rejected family is always listed, and none of its series is given. But a line whose name can't be read rejects no family, so check both reports' `problems` too.
+- A rejected family is always listed, and none of its series is given. But a line whose name can't be read may reject no family, so check both reports' `problems` too.
 - Each series in a change has a later series' labels. Its numbers are that one's own, or come from comparing it with an earlier series of its family that agrees on every label that you didn't ignore.
 - If the earlier report is in doubt, no series of a counter, a histogram or a summary is marked as new, and each one that's given has an earlier series that agrees with it.
 - No counter in a change or a total is negative. Their histograms' counts are finite, aren't negative, never fall and end at the total, which is checked as each one is made.

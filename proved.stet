@@ -208,6 +208,20 @@ pub proof fn doubt_makes_no_count_new(earlier: Report, later: Report, ignored: [
   }
 }
 
+// Rule 14.
+pub proof fn no_damaged_bucket_passes(text: [u8], index: Size, name: Str) {
+  spec source = Source { lines: lines_of(text), kinds: declared_kinds(lines_of(text)) }
+  spec report = parse(text)
+
+  claim if source.kinds.get(name) == :histogram
+      and source.lines.get(index) is some(line)
+      and parsed(line) is :malformed(:sample(start) | :damaged_name(start), _)
+      and start.bytes == name.bytes + "_bucket".bytes {
+    any problem in report.problems { problem.line == index + 1 and problem.family == name }
+      and every family in report.families { family.name != name }
+  }
+}
+
 spec fn sample_at(source: Source, index: Int) -> Placed? {
   placed(try source.lines.get(index), index + 1, source.kinds)
 }

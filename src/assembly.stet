@@ -3,9 +3,9 @@
 part proofs/assembly
 
 import ./families { Family, Gathered, has_distinct_series, has_series, kind_of }
-import ./kinds { Kind, Role, owner_of }
+import ./kinds { Kind, Role, is_bucket_name, owner_of }
 import ./labels { Labels }
-import ./lines { Sample, is_comment, parse_line }
+import ./lines { Sample, SyntaxError, is_comment, parse_line }
 import ./meaning {
   Placed, Source, added, first_help, first_kind, fits, help_on, is_about, kind_on, leads_to,
   lists_duplicates, parsed, place, placed,
@@ -83,12 +83,13 @@ fn Assembly.add_line(edit self, text: [u8], line: Int) {
       @reject(name, line, :conflicting_type(first_line))
     }
     :sample(sample) => @add_sample(sample, line)
-    :malformed(:unknown, error) =>
-      @problems.push(Problem { line, family: none, reason: :malformed(error) })
     :malformed(:family(name), error) => @reject(name, line, :malformed(error))
-    :malformed(:sample(name), error) => if @route(name, line) is some((family, _)) {
-      @reject(family, line, :malformed(error))
-    }
+    :malformed(:sample(name), error) => @reject_sample(name, line, error)
+    // A histogram that lacks a bucket still looks sound, unlike one that lacks its sum or count.
+    :malformed(:damaged_name(start), error) if is_bucket_name(start, @kinds) =>
+      @reject_sample(start, line, error)
+    :malformed(:unknown | :damaged_name(_), error) =>
+      @problems.push(Problem { line, family: none, reason: :malformed(error) })
   }
 }
 
@@ -121,6 +122,10 @@ fn Assembly.add_sample(edit self, take sample: Sample, line: Int) {
   }
 
   @draft(family).gathered.add(labels, reading)
+}
+
+fn Assembly.reject_sample(edit self, name: Str, line: Int, error: SyntaxError) {
+  if @route(name, line) is some((family, _)) { @reject(family, line, :malformed(error)) }
 }
 
 // Returns the family and the role of a sample's name, or else reports why it has none.

@@ -60,6 +60,13 @@ pub fn owner_of(name: Str, declared: Map<Text, Kind>) -> Owner {
   if bare_role(kind else :untyped) is some(role) { :family(name, role) } else { :needs_suffix }
 }
 
+// The name is a declared histogram's, followed by _bucket.
+pub fn is_bucket_name(name: Str, declared: Map<Text, Kind>) -> Bool {
+  claim result == any base: Str { may_join(name, base, :bucket, declared) }
+
+  suffixed_owner(name, declared) is some((_, :bucket))
+}
+
 // The role of a sample that has exactly its family's name.
 fn bare_role(kind: Kind) -> Role? {
   match kind {

@@ -13,7 +13,11 @@ pub type Line =
 pub data Sample { name: Str, labels: Labels, value: F64, timestamp_ms: Int? }
 
 // What a malformed line was about, if it could be read that far.
-pub type Subject = unknown | family(name: Str) | sample(name: Str)
+pub type Subject =
+  | unknown
+  | family(name: Str)
+  | sample(name: Str)
+  | damaged_name(start: Str)  // A sample's, up to the first byte that can't be in a name.
 
 // The column counts bytes, from 1.
 pub data SyntaxError { column: Int, mistake: Mistake }
@@ -54,7 +58,11 @@ pub fn parse_line(line: [u8]) -> Line {
   if cursor.peek() is none { return :ignored }
   if cursor.eat('#') { return parse_comment(cursor) }
 
-  name = cursor.metric_name(blanks_or_brace) catch error { return :malformed(:unknown, error) }
+  start = cursor.at
+  name = cursor.metric_name(blanks_or_brace) catch error {
+    return :malformed(:damaged_name(line[start..].span(metric_name_bytes).as_str()), error)
+  }
+
   :sample(cursor.sample(name) catch error { return :malformed(:sample(name), error) })
 }
 

@@ -1,7 +1,7 @@
 // What a text's lines say, in the terms that the claims about whole texts use. None of this runs.
 
 import ./families { Family, has_distinct_series, has_no_negative_counter, has_series, kind_of }
-import ./kinds { Kind, owner_of }
+import ./kinds { Kind, is_bucket_name, owner_of }
 import ./labels { Labels }
 import ./lines { Line, Sample, parse_line }
 import ./problems { Problem, blames, has_duplicate }
@@ -47,6 +47,8 @@ pub spec fn is_about(text: [u8], family: Str, kinds: Kinds) -> Bool {
     :help(name, _) | :kind(name, _) | :malformed(:family(name), _) => name == family
     :sample(sample) => leads_to(sample.name, family, kinds)
     :malformed(:sample(name), _) => leads_to(name, family, kinds)
+    :malformed(:damaged_name(start), _) =>
+      is_bucket_name(start, kinds) and leads_to(start, family, kinds)
   }
 }
 
@@ -98,12 +100,14 @@ pub spec fn added(one: Placed?, family: Str, labels: Labels) -> [Reading] {
   }
 }
 
-// The line is about the problem's family, or has no name if the problem has none.
+// The line is about the problem's family, or if the problem has none, has no name that leads to
+// one.
 pub spec fn fits(problem: Problem, text: [u8], kinds: Kinds) -> Bool {
   if problem.family is some(name) {
     is_about(text, name, kinds)
   } else {
     parsed(text) is :malformed(:unknown, _)
+      or (parsed(text) is :malformed(:damaged_name(start), _) and not is_bucket_name(start, kinds))
   }
 }
 

@@ -3,7 +3,7 @@
 import ./kinds { Role }
 import ./lines { SyntaxError }
 
-// Lines are counted from 1. The family is none if the line's name couldn't be read.
+// Lines are counted from 1. The family is none if too little of the line's name could be read.
 pub data Problem { line: Int, family: Text?, reason: Reason }
 
 pub type Reason =

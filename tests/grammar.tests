@@ -145,7 +145,9 @@ fn expected(line: [u8]) -> Text {
   _ = take_blanks(edit rest)
   if rest.is_empty() { return "ignored" }
   if not take_one(edit rest, "#") {
-    name = take_metric_name(edit rest, may_meet_brace: true) else return "nameless"
+    var ahead = copy rest
+    start = take_run(edit ahead, letters + digits + ":").utf8_lossy()
+    name = take_metric_name(edit rest, may_meet_brace: true) else return "bad name from {start}"
     return read_sample(name, rest) else "bad sample {name}"
   }
 
@@ -168,6 +170,7 @@ fn found(line: [u8]) -> Text {
       describe_sample(sample.name, labels, sample.value, sample.timestamp_ms)
     }
     :malformed(:unknown, _) => "nameless"
+    :malformed(:damaged_name(start), _) => "bad name from {start}"
     :malformed(:family(name), _) => "bad declaration {name}"
     :malformed(:sample(name), _) => "bad sample {name}"
   }

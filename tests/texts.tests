@@ -73,7 +73,14 @@ fn stray_line(edit rng: random.Rng) -> Line {
     0 | 1 => :kind(name, pick(kinds, edit rng))
     2 => :help(name, pick(helps, edit rng))
     3 => :unknown_kind(name)
-    4 => :nameless(pick<Text>(["{name}.x 1", "# TYPE {name}-x gauge", "# HELP"], edit rng))
+    4 => pick<Line>(
+      [
+        :sample(Row { name, tags: [], value: 1.0, timestamp_ms: none, after_name: ".x" }),
+        :nameless("# TYPE {name}-x gauge"),
+        :nameless("# HELP"),
+      ],
+      edit rng,
+    )
     5 => :ignored(pick<Text>(["", "# {name} 1", "# type {name} summary"], edit rng))
     else => :sample(Row { name, tags: [], value: draw_value(edit rng), timestamp_ms: none })
   }
