@@ -27,6 +27,16 @@ test estimated {
   "+Inf: 5", 0.5                         => none
 }
 
+test "a bucket holds the rank that's its share, whichever way rank times the total rounds" {
+  expect estimated("1: 55, 100: 55, 200: 100, +Inf: 100", 0.55) == about(1.0)
+  expect estimated("1: 55, 100: 55, 200: 100, +Inf: 100", 0.775) is some(found)
+    and (found.value - 150.0).abs() < 1e-12
+
+  expect estimated("1: 7, 10: 7, +Inf: 100", 0.07) == about(1.0)
+  expect estimated("1: 7, 10: 7, +Inf: 100", 0.0701) == above(10.0)
+  expect estimated("1: 29, 2: 100, +Inf: 100", 0.29) == about(1.0)
+}
+
 test "a bound of -Inf isn't finite" {
   expect estimated("-Inf: 2, 4: 4, +Inf: 4", 0.75) == about(2.0)
   expect estimated("-Inf: 2, -4: 4, +Inf: 4", 0.75) == about(-4.0)
