@@ -13,7 +13,7 @@ None.
 7. No input crashes or hangs my program.
 8. Every series of either report is in the change, or I'm told why not, and never both. A matched pair goes by its later labels.
 9. Changes and totals never give me a negative counter, or a histogram that parsing would reject.
-10. An estimate stays within its bucket's bounds, and never falls as the rank rises.
+10. An estimate stays within the bucket that holds its rank, and never falls as the rank rises.
 11. Two series that differ in a label that I didn't name are never matched.
 12. If I name no labels to ignore, series are matched just when their labels are equal, and none is ambiguous.
 13. If the earlier report is in doubt, no series of a counter, a histogram or a summary is given as new. It's in doubt if it has a problem that names no family, or has no sound family.
@@ -61,6 +61,6 @@ None.
 - The order of the names to keep doesn't matter, and nor does repeating one.
 
 ### Estimates
-- An estimate is interpolated in the lowest bucket whose count is above zero and at least rank times the total. That product is rounded as a float, so rank 0.07 of 100 is just over 7.
+- The bucket that holds a rank is the lowest whose count is above zero, and whose count divided by the total, as a 64-bit float, is at least the rank. If that share equals the rank, and the bound is finite, the estimate is exactly the bound.
 - A bound of -Inf isn't a finite bound below. If its own bucket is the one that's found, the estimate is -Inf.
 - A rank that's out of range fails even if the histogram is empty.

@@ -3,7 +3,7 @@
 import ./metriclines { Report, change_between, estimate, lines_of, parse, totals }
 import ./src/assembly { declared_kinds }
 import ./src/changes { has_successor, is_change_of }
-import ./src/estimates { holds_rank, is_within, never_falls }
+import ./src/estimates { holds_rank, is_exact_at_edge, is_within, never_falls }
 import ./src/families {
   Family, Metrics, Series, has_no_negative_counter, has_series, have_no_negative_counter,
   have_no_repeats, includes,
@@ -188,7 +188,9 @@ pub proof fn no_estimate_strays(histogram: Histogram, rank: F64, higher: F64) {
 
   claim if estimate(histogram, rank) is some(found) {
     any at in 0..histogram.buckets.size {
-      holds_rank(histogram, at, rank) and is_within(found, histogram.buckets, at)
+      holds_rank(histogram, at, rank)
+        and is_within(found, histogram.buckets, at)
+        and is_exact_at_edge(found, histogram, at, rank)
     }
       and estimate(histogram, higher) is some(next)
       and found.value <= next.value

@@ -28,6 +28,7 @@ pub fn estimate(histogram: Histogram, rank: F64) -> Estimate? fails BadRank {
     any at in 0..histogram.buckets.size {
       holds_rank(histogram, at, rank)
         and is_within(found, histogram.buckets, at)
+        and is_exact_at_edge(found, histogram, at, rank)
         and is_interpolated(found, histogram, at, rank)
     }
   }
@@ -85,7 +86,7 @@ pub spec fn holds_rank(histogram: Histogram, at: Int, rank: F64) -> Bool {
 }
 
 spec fn reaches(bucket: Bucket, rank: F64, total: F64) -> Bool {
-  bucket.count > 0.0 and bucket.count >= rank * total
+  bucket.count > 0.0 and bucket.count / total >= rank
 }
 
 // The estimate is between the bucket's bound and the one below, and is marked if there's no top.
@@ -96,6 +97,14 @@ pub spec fn is_within(found: Estimate, buckets: [Bucket], at: Int) -> Bool {
     and found.is_lower_limit == (bucket.bound == F64.infinity())
     and (if found.is_lower_limit { found.value == low })
     and (if not low.is_finite() { found.value >= min(bucket.bound, 0.0) })
+}
+
+// If the rank is just the bucket's share of the total, the estimate is its bound.
+pub spec fn is_exact_at_edge(found: Estimate, histogram: Histogram, at: Int, rank: F64) -> Bool {
+  bucket = histogram.buckets.get(at) else return false
+  if bucket.count / histogram.count == rank and bucket.bound.is_finite() {
+    found.value == bucket.bound
+  }
 }
 
 pub proof fn never_falls(histogram: Histogram, lower: F64, higher: F64) {

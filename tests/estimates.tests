@@ -111,10 +111,14 @@ test "an estimate stays within its bucket, and never falls as the rank rises" (s
         continue
       }
 
-      at = buckets.count(bucket => bucket.count == 0.0 or bucket.count < rank * histogram.count)
+      at = buckets.count(bucket => bucket.count == 0.0 or bucket.count / histogram.count < rank)
       expect previous <= found.value <= buckets[at].bound
       expect at == 0 or buckets[at - 1].bound <= found.value
       expect found.is_lower_limit == (at == buckets.size - 1)
+      if buckets[at].count / histogram.count == rank and buckets[at].bound.is_finite() {
+        expect found == about(buckets[at].bound)
+      }
+
       previous = found.value
     }
   }
@@ -126,5 +130,25 @@ test "a rank at a bucket's edge gives exactly its bound" {
   if low.is_finite() and low < high {
     expect estimated("{low}: 0, {high}: 3, +Inf: 3", 0.0) == about(low)
     expect estimated("{low}: 0, {high}: 3, +Inf: 3", 1.0) == about(high)
+  }
+}
+
+// The expected values come from whole numbers, so they share no rounding with the code.
+test "the rank of each observation gives its place, if they're evenly spread" {
+  for total in 2..=100 {
+    for fast in 1..total {
+      histogram = histogram_of("1: {fast}, 100: {fast}, 200: {total}, +Inf: {total}")
+      expect estimate(histogram, F64(fast) / F64(total)) == about(1.0)
+      for nth in 1..=total {
+        found = try estimate(histogram, F64(nth) / F64(total))
+        place = if nth <= fast {
+          F64(nth) / F64(fast)
+        } else {
+          100.0 + F64(100 * (nth - fast)) / F64(total - fast)
+        }
+
+        expect (found.value - place).abs() <= 1e-13 * place
+      }
+    }
   }
 }
