@@ -167,7 +167,7 @@ Proved of the three steps, for the reports of any two texts, and any names to ig
 - Each series in a change has a later series' labels. Its numbers are that one's own, or come from comparing it with an earlier series of its family that agrees on every label that you didn't ignore.
 - If the earlier report is in doubt, no series of a counter, a histogram or a summary is marked as new, and each one that's given has an earlier series that agrees with it.
 - No counter in a change or a total is negative. Their histograms' counts are finite, aren't negative, never fall and end at the total, which is checked as each one is made.
-- An estimate never falls as the rank rises. It's within the bounds of the lowest bucket whose count is above zero and at least rank times the total. That product is rounded as a float, so rank 0.55 of 100 is just over 55, and passes over a bucket whose count is 55.
+- An estimate never falls as the rank rises. It's within the bucket that holds its rank, which is the lowest whose count is above zero, and whose count divided by the total, as a 64-bit float, is at least the rank. If that share equals the rank, and the bound is finite, the estimate is exactly the bound.
 - An estimate is marked as a lower limit just for the +Inf bucket. It's none just if there are no observations or no finite bound, and fails just if the rank isn't from 0 to 1.
 
 **Which series are left out, whether the rest are subtracted, and the arithmetic are only tested.** So are these:
@@ -175,6 +175,6 @@ Proved of the three steps, for the reports of any two texts, and any names to ig
 - which series have restarted, and which others are new
 - how totals are grouped, and when they fail
 - the order, help, lines and timestamps of a change or a total
-- where in its bucket an estimate lies
+- where in its bucket any other estimate lies
 
 The tests compare the changes and totals of 1,000 pairs of reports with a slow model, and of 1,000 more with labels ignored, and try 100,000 families, series and labels.

@@ -2,7 +2,7 @@
 
 part proofs/estimates
 
-import ./histograms { Bucket, Histogram }
+import ./histograms { Bucket, Histogram, no_range_is_negative }
 
 // If the rank falls in the +Inf bucket, all that's known is that the quantile is above the value.
 pub data Estimate { value: F64, is_lower_limit: Bool }
@@ -13,8 +13,12 @@ BadRank is Shown {
   fn text(self) -> Text { "a rank has to be from 0 to 1, and not {@rank}" }
 }
 
+// A bucket's bound, and its count as a share of the total. Counts are turned into ranks, and never
+// the other way, since a rank times the total can round past a bucket: 0.55 * 100 is over 55.
+data Edge { bound: F64, rank: F64 }
+
 // What's below the first bucket.
-const floor = Bucket { bound: -F64.infinity(), count: 0.0 }
+const floor = Edge { bound: -F64.infinity(), rank: 0.0 }
 
 pub fn estimate(histogram: Histogram, rank: F64) -> Estimate? fails BadRank {
   claim fails == (rank < 0.0 or rank > 1.0 or rank.is_nan())
@@ -36,33 +40,38 @@ pub fn estimate(histogram: Histogram, rank: F64) -> Estimate? fails BadRank {
   // This is written with `not` so that a NaN is refused too.
   if not (0.0 <= rank <= 1.0) { fail BadRank { rank } }
 
-  buckets = histogram.buckets
-  target = rank * histogram.count
-  proof product_is_at_most(rank, histogram.count)
-
   // The last bucket holds the total, so one is found unless that's zero.
-  at = try buckets.find_where(bucket => bucket.count > 0.0 and bucket.count >= target)
+  buckets = histogram.buckets
+  total = histogram.count
+  proof whole_share_is_one(total)
+  at = try buckets.find_where(bucket => bucket.count > 0.0 and bucket.count / total >= rank)
   highest = try buckets.last_where(bucket => bucket.bound.is_finite())
   if buckets[at].bound == F64.infinity() {
     return Estimate { value: highest.bound, is_lower_limit: true }
   }
 
-  below = buckets.get(at - 1) else floor
-  Estimate { value: value_at(target, below, buckets[at]), is_lower_limit: false }
+  proof edges_surround_rank(histogram, at, rank)
+  value = value_at(rank, edge_of(histogram, at - 1), edge_of(histogram, at))
+  Estimate { value, is_lower_limit: false }
 }
 
-// Where the cumulative count reaches the target, if the bucket's own observations are evenly
-// spread.
-fn value_at(target: F64, below: Bucket, bucket: Bucket) -> F64 {
-  proved require is_between(target, below, bucket)
+fn edge_of(histogram: Histogram, at: Int) -> Edge {
+  bucket = histogram.buckets.get(at) else return floor
+  Edge { bound: bucket.bound, rank: bucket.count / histogram.count }
+}
 
-  claim below.bound <= result <= bucket.bound
-  claim below.bound.is_finite() or result >= min(bucket.bound, 0.0)
+// Where the rank falls, if the observations between these edges are evenly spread.
+fn value_at(rank: F64, below: Edge, top: Edge) -> F64 {
+  proved require is_between(rank, below, top)
 
-  proof share_is_a_fraction(target, below.count, bucket.count)
-  if not below.bound.is_finite() and bucket.bound <= 0.0 { return bucket.bound }
+  claim below.bound <= result <= top.bound
+  claim below.bound.is_finite() or result >= min(top.bound, 0.0)
+  claim if rank == top.rank { result == top.bound }
+
+  if rank == top.rank or (not below.bound.is_finite() and top.bound <= 0.0) { return top.bound }
+  proof share_is_a_fraction(rank, below.rank, top.rank)
   start = if below.bound.is_finite() { below.bound } else { 0.0 }
-  interpolate(start, bucket.bound, (target - below.count) / (bucket.count - below.count))
+  interpolate(start, top.bound, (rank - below.rank) / (top.rank - below.rank))
 }
 
 // Neither formula would do alone. The first can fall by a rounding as the share rises, unless the

@@ -3,21 +3,18 @@
 
 part of estimates
 
-spec fn below_of(buckets: [Bucket], at: Int) -> Bucket { buckets.get(at - 1) else floor }
-
-spec fn is_between(target: F64, below: Bucket, bucket: Bucket) -> Bool {
-  0.0 <= below.count <= target <= bucket.count < F64.infinity()
-    and below.count < bucket.count
-    and bucket.bound < F64.infinity()
-    and (below.bound < bucket.bound or below.bound == -F64.infinity())
+spec fn is_between(rank: F64, below: Edge, top: Edge) -> Bool {
+  0.0 <= below.rank <= rank <= top.rank <= 1.0
+    and top.bound < F64.infinity()
+    and (below.bound < top.bound or below.bound == -F64.infinity())
 }
 
 spec fn is_interpolated(found: Estimate, histogram: Histogram, at: Int, rank: F64) -> Bool {
-  bucket = histogram.buckets.get(at) else return false
-  below = below_of(histogram.buckets, at)
-  target = rank * histogram.count
+  if not (0 <= at < histogram.buckets.size) { return false }
+  below = edge_of(histogram, at - 1)
+  top = edge_of(histogram, at)
   found.is_lower_limit
-    or (is_between(target, below, bucket) and found.value == value_at(target, below, bucket))
+    or (is_between(rank, below, top) and found.value == value_at(rank, below, top))
 }
 
 spec fn is_found_at(found: Estimate, histogram: Histogram, at: Int, rank: F64) -> Bool {
@@ -38,13 +35,46 @@ proof fn product_never_falls(a: F64, b: F64, whole: F64) {
   claim a * whole <= b * whole
 }
 
-proof fn share_is_a_fraction(target: F64, below: F64, count: F64) {
-  require 0.0 <= below <= target <= count < F64.infinity(), below < count
+proof fn share_is_a_fraction(rank: F64, below: F64, top: F64) {
+  require 0.0 <= below <= rank <= top < F64.infinity(), below < top
 
-  claim 0.0 <= (target - below) / (count - below) <= 1.0
+  claim 0.0 <= (rank - below) / (top - below) <= 1.0
 
-  prove 0.0 <= target - below <= count - below
-  prove 0.0 < count - below < F64.infinity()
+  prove 0.0 <= rank - below <= top - below
+  prove 0.0 < top - below < F64.infinity()
+}
+
+proof fn share_never_falls(a: F64, b: F64, below: F64, top: F64) {
+  require 0.0 <= below <= a <= b < top <= 1.0
+
+  claim (a - below) / (top - below) <= (b - below) / (top - below)
+
+  prove 0.0 <= a - below <= b - below <= 1.0
+  prove 0.0 < top - below <= 1.0
+}
+
+proof fn whole_share_is_one(total: F64) {
+  claim if 0.0 < total < F64.infinity() { total / total == 1.0 }
+}
+
+proof fn edges_surround_rank(histogram: Histogram, at: Size, rank: F64) {
+  require 0.0 <= rank <= 1.0, holds_rank(histogram, at, rank)
+  require histogram.buckets[at].bound < F64.infinity()
+
+  claim is_between(rank, edge_of(histogram, at - 1), edge_of(histogram, at))
+
+  no_range_is_negative(histogram)
+  share_is_at_most_one(histogram.buckets[at].count, histogram.count)
+  if at > 0 {
+    share_is_at_most_one(histogram.buckets[at - 1].count, histogram.count)
+  }
+}
+
+proof fn share_is_at_most_one(count: F64, total: F64) {
+  require 0.0 <= count <= total < F64.infinity(), 0.0 < total
+
+  claim 0.0 <= count / total <= 1.0
+  claim if count == 0.0 { count / total == 0.0 }
 }
 
 proof fn interpolation_never_falls(low: F64, high: F64, a: F64, b: F64) {
@@ -67,20 +97,21 @@ proof fn interpolation_never_falls(low: F64, high: F64, a: F64, b: F64) {
   }
 }
 
-proof fn value_never_falls(a: F64, b: F64, below: Bucket, bucket: Bucket) {
-  claim if a <= b and is_between(a, below, bucket) and is_between(b, below, bucket) {
-    value_at(a, below, bucket) <= value_at(b, below, bucket)
+proof fn value_never_falls(a: F64, b: F64, below: Edge, top: Edge) {
+  claim if a <= b and is_between(a, below, top) and is_between(b, below, top) {
+    value_at(a, below, top) <= value_at(b, below, top)
   }
 
-  if a <= b and is_between(a, below, bucket) and is_between(b, below, bucket) {
-    share_is_a_fraction(a, below.count, bucket.count)
-    share_is_a_fraction(b, below.count, bucket.count)
-    if below.bound.is_finite() or bucket.bound > 0.0 {
+  if a <= b < top.rank and is_between(a, below, top) and is_between(b, below, top) {
+    share_is_a_fraction(a, below.rank, top.rank)
+    share_is_a_fraction(b, below.rank, top.rank)
+    share_never_falls(a, b, below.rank, top.rank)
+    if below.bound.is_finite() or top.bound > 0.0 {
       interpolation_never_falls(
         if below.bound.is_finite() { below.bound } else { 0.0 },
-        bucket.bound,
-        (a - below.count) / (bucket.count - below.count),
-        (b - below.count) / (bucket.count - below.count),
+        top.bound,
+        (a - below.rank) / (top.rank - below.rank),
+        (b - below.rank) / (top.rank - below.rank),
       )
     }
   }
@@ -103,14 +134,8 @@ proof fn found_in_order(
 
   buckets = histogram.buckets
   if is_found_at(a, histogram, i, lower) and is_found_at(b, histogram, j, higher) {
-    product_never_falls(lower, higher, histogram.count)
     if i == j {
-      value_never_falls(
-        lower * histogram.count,
-        higher * histogram.count,
-        below_of(buckets, i),
-        buckets[i],
-      )
+      value_never_falls(lower, higher, edge_of(histogram, i - 1), edge_of(histogram, i))
     } else {
       prove buckets[i].bound <= buckets[j - 1].bound
     }
