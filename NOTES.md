@@ -18,6 +18,7 @@ None.
 12. If I name no labels to ignore, series are matched just when their labels are equal, and none is ambiguous.
 13. If the earlier report is in doubt, no series of a counter, a histogram or a summary is given as new. It's in doubt if it has a problem that names no family, or has no sound family.
 14. A malformed sample that starts with a histogram's name and `_bucket`, and then a character that can't be in a name, rejects that histogram.
+15. No message has a control character from the text.
 
 ## Other rules
 ### Parsing

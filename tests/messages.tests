@@ -1,6 +1,6 @@
 // What a service can put in the messages that a caller prints.
 
-import metriclines { change_between, parse, totals }
+import metriclines { BadTotal, Label, Labels, Omission, change_between, parse, totals }
 import ./scrapes { histogram_lines, sound_report }
 
 const written = "p='\u{1b}[2J\r\u{0}\u{9b}é\\n\\\\'"
@@ -24,4 +24,65 @@ test "so does a failed total" {
 
   expect totals(report.families[0], ["p"]) fails error
     and "{error}" == "h{shown}: these histograms have different bounds"
+}
+
+fn is_control(char: Char) -> Bool { Int(char) <= 0x1f or 0x7f <= Int(char) <= 0x9f }
+
+test "just the control characters are escaped, wherever in a message they are" {
+  for code in List.filled_by(0x300, i => i) + [0x2028, 0x809b, 0xfeff, 0x10ffff] {
+    char = try Char.of(u32(code))
+    if char is '"' | '\\' { continue }
+    raw = "a{char}{char}b"
+    one = if char == '\n' { `\n` } else if is_control(char) { `\x` + code.hex(2) } else { "{char}" }
+    safe = "a{one}{one}b"
+    labels = try Labels.of([Label { name: raw, value: raw }])
+    start = "{safe}\{{safe}=\"{safe}\"}: "
+    expect "{Omission { family: raw, labels, cause: :gone }}".starts_with(start)
+    expect "{Omission { family: raw, labels: none, cause: :rejected }}".starts_with("{safe}: ")
+    expect "{BadTotal { family: raw, labels, obstacle: :other_bounds }}".starts_with(start)
+  }
+}
+
+// It leads to problems, omissions and a failed total, and a ~ stands in each part of a line.
+const template = """
+  # HELP h~ ~
+  # TYPE h histogram~
+  h_bucket~\{le='+Inf',p='~',q='1'} 1
+  h_sum\{p='~',q='1'} 1
+  h_count\{p='~',q='1'} 1
+  # TYPE s summary
+  s_sum\{p='~',q='1'} 1
+  s_count\{p='~',q='1'} 1e308
+  s_sum\{p='~',q='2'} 1
+  s_count\{p='~',q='2'} 1e308
+  ~a~\{~p~='~'}~ 1~ 2~
+  b\{p='~'} 1
+  b\{p='~'} 1
+  """
+
+fn messages_for(text: Str) -> List<Text> {
+  report = parse(text)
+  var messages = report.problems.map(problem => "{problem}")
+  for change in [change_between(report, parse("")), change_between(parse(""), report)] {
+    messages.append(change.left_out.map(omission => "{omission}"))
+  }
+
+  for family in report.families {
+    _ = totals(family, ["p"]) catch error { messages.push("{error}") }
+  }
+
+  messages
+}
+
+test "no message has a control character, wherever the text has one" (around: Text) {
+  stray = "{each("", around)}{each("\u{0}", "\t", "\r", "\u{1b}", "\u{7f}", "\u{85}", "\u{9f}")}"
+  parts = template.split('~').list()
+  var texts: List<Text> = [template.replace("'~'", "'{stray}'").replace("~", "")]
+  for at in 1..parts.size {
+    texts.push(parts[..at].join("") + stray + parts[at..].join(""))
+  }
+
+  for text in texts {
+    expect messages_for(text).filter(message => message.char_list().any(is_control)) == []
+  }
 }
