@@ -102,6 +102,8 @@ Each `Omission` in `left_out` has a `family`, a series' `labels` (none for a who
 
 The earlier report is in doubt if it has a problem that names no family, or has no sound family, as after a failed fetch. A series that it lacks may then have been counting for a long time, so its change isn't known. Its family is still given, and so are matched series, gauges and untyped series.
 
+In the message of an `Omission` or a `BadTotal`, each character from U+0000 to U+001F and from U+007F to U+009F is shown as `\x` and two hexadecimal digits, as in `\x1b`, but a newline is `\n`.
+
 ### Ignoring a label
 A proxy may stamp each series with a label whose value changes between scrapes, so that every series looks gone and new. Name such labels, and a later series is matched with the earlier one of its family that agrees with it on all the others.
 
@@ -134,6 +136,7 @@ fn main() {
 - **A text that's cut short may look sound.** The last line needs no newline, so `a 1234` cut to `a 12` gives 12 and no problem, and a change may take that for a restart. Check that a download is whole before you parse it.
 - **Damage inside a name can still cost a bucket.** `h.bucket{le="2"} 10` and `h_bucketle="2"} 10` are reported with no family, and `h` is given without that bucket, so its estimates may be far off.
 - **A CR alone doesn't end a line.** A text with only CRs is one line, and if that starts with a comment or HELP, its samples are missed with no problem.
+- **Labels' values, help, and `Labels` printed by themselves aren't made safe to print.** They keep a service's control characters, so that printed labels read back the same. The examples and the demo print them as they are, so escape them yourself if you don't trust the service.
 - The steps expect what `parse` or an earlier step gave. They don't check a `Report` or a `Family` that you built for repeated series or negative counters.
 
 NOTES.md has the finer rules. There's no limit on size, and the whole text is held in memory: a million lines take about a second and 100 to 400 MB, or 800 MB with five labels each. Very short lines take some 60 times their size, so limit what you read from a service that you don't trust. Each call of `family(name)` searches the whole report, so to visit every family, loop over `families`. A change takes up to about twice as long as parsing both reports, and ignoring labels adds up to about a third. Totals and estimates take about as long as parsing one, or less.
@@ -169,6 +172,7 @@ Proved of the three steps, for the reports of any two texts, and any names to ig
 - No counter in a change or a total is negative. Their histograms' counts are finite, aren't negative, never fall and end at the total, which is checked as each one is made.
 - An estimate never falls as the rank rises. It's within the bucket that holds its rank, which is the lowest whose count is above zero, and whose count divided by the total, as a 64-bit float, is at least the rank. If that share equals the rank, and the bound is finite, the estimate is exactly the bound.
 - An estimate is marked as a lower limit just for the +Inf bucket. It's none just if there are no observations or no finite bound, and fails just if the rank isn't from 0 to 1.
+- The message of an omission or a failed total has no control character.
 
 **Which series are left out, whether the rest are subtracted, and the arithmetic are only tested.** So are these:
 - each omission's cause, and that it's listed once
@@ -176,5 +180,6 @@ Proved of the three steps, for the reports of any two texts, and any names to ig
 - how totals are grouped, and when they fail
 - the order, help, lines and timestamps of a change or a total
 - where in its bucket any other estimate lies
+- what a message says, and that a problem's has no control character
 
 The tests compare the changes and totals of 1,000 pairs of reports with a slow model, and of 1,000 more with labels ignored, and try 100,000 families, series and labels.

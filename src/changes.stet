@@ -9,6 +9,7 @@ import ./families {
 }
 import ./labels { Label, Labels, key_of }
 import ./matching { count_with, match_series }
+import ./messages { has_no_control, printable }
 
 // The families have the later report's order, help, lines and timestamps. The series that are new
 // or have restarted are among them, with their later numbers.
@@ -26,7 +27,11 @@ pub data Omission { family: Text, labels: Labels?, cause: Cause }
 
 Omission is Shown {
   fn text(self) -> Text {
-    if @labels is some(labels) { "{@family}{labels}: {@cause}" } else { "{@family}: {@cause}" }
+    claim has_no_control(result)
+
+    printable(
+      if @labels is some(labels) { "{@family}{labels}: {@cause}" } else { "{@family}: {@cause}" }
+    )
   }
 }
 

@@ -77,7 +77,8 @@ pub spec fn key_of(labels: Labels, ignored: Set<Str>) -> [Label] {
   labels.items.filter(label => not ignored.has(label.name))
 }
 
-// Prints the labels as they'd appear in a line, as in {code="200",path="/a"}.
+// Prints the labels as they'd appear in a line, as in {code="200",path="/a"}. Control characters
+// other than a newline stay raw, since a line has no escape for them.
 Labels is Shown {
   fn text(self) -> Text {
     pairs = @items.map(label => "{label.name}=\"{escaped(label.value)}\"")

@@ -5,6 +5,7 @@ part proofs/totals
 import ./families { Family, Metrics, Series, has_no_negative_counter, kind_of }
 import ./histograms { Histogram, no_range_is_negative }
 import ./labels { Labels }
+import ./messages { has_no_control, printable }
 import ./series { Summary }
 
 // The labels are the total's, and not those of a series that went into it.
@@ -16,7 +17,11 @@ pub table Obstacle | message: Str {
 }
 
 BadTotal is Shown {
-  fn text(self) -> Text { "{@family}{@labels}: {@obstacle.message}" }
+  fn text(self) -> Text {
+    claim has_no_control(result)
+
+    printable("{@family}{@labels}: {@obstacle.message}")
+  }
 }
 
 pub fn totals(family: Family, kept: Set<Str>) -> Family fails BadTotal {
