@@ -2,7 +2,7 @@
 
 part proofs/estimates
 
-import ./histograms { Bucket, Histogram, no_range_is_negative }
+import ./histograms { Bucket, Histogram }
 
 // If the rank falls in the +Inf bucket, all that's known is that the quantile is above the value.
 pub data Estimate { value: F64, is_lower_limit: Bool }

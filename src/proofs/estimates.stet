@@ -63,7 +63,6 @@ proof fn edges_surround_rank(histogram: Histogram, at: Size, rank: F64) {
 
   claim is_between(rank, edge_of(histogram, at - 1), edge_of(histogram, at))
 
-  no_range_is_negative(histogram)
   share_is_at_most_one(histogram.buckets[at].count, histogram.count)
   if at > 0 {
     share_is_at_most_one(histogram.buckets[at - 1].count, histogram.count)
@@ -103,7 +102,6 @@ proof fn value_never_falls(a: F64, b: F64, below: Edge, top: Edge) {
   }
 
   if a <= b < top.rank and is_between(a, below, top) and is_between(b, below, top) {
-    share_is_a_fraction(a, below.rank, top.rank)
     share_is_a_fraction(b, below.rank, top.rank)
     share_never_falls(a, b, below.rank, top.rank)
     if below.bound.is_finite() or top.bound > 0.0 {
