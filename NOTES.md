@@ -1,7 +1,7 @@
 # Notes
 
 ## Open questions
-None.
+- **Should a damaged name in a comment reject a histogram?** The ticket calls an unreadable name that starts with `h_bucket` a bucket line. A TYPE or HELP line can't hold a bucket, so here rule 14 is only for samples, and `# TYPE h_bucket, gauge` doesn't reject the histogram `h`.
 
 ## Rules that always hold
 1. The order in which I write a line's labels never changes which series it belongs to.
@@ -29,7 +29,7 @@ None.
 - Values are 64-bit floats, and are rounded before they're compared. So buckets of 9007199254740993 and then 9007199254740992 are accepted, as equal.
 - Names are ASCII letters, digits and `_`, and don't start with a digit. A metric's may have `:` too. Prometheus 3's quoted names are refused.
 - Apart from rule 14, a line whose name can't be read is reported, and rejects no family. So is `# HELP a{x="1"} text`, but labels after a TYPE line's name reject the family.
-- Rule 14 is only for samples, so `# TYPE h_bucket, gauge` doesn't reject the histogram `h`. Its line is a bucket line like any other, so if `h_bucket` is declared as a gauge, `h_bucket, 1` rejects both.
+- Rule 14's line is a bucket line like any other, so if `h` is a histogram and `h_bucket` is a gauge, `h_bucket, 1` rejects both.
 - A label's name can't be repeated in a line, and an unknown escape in its value is refused. In help, an unknown escape is kept as it was written.
 - Label values and help have to be UTF-8. CR LF, a byte order mark, blanks around tokens, a comma after the last label and a missing last newline are all accepted. Columns don't count a byte order mark.
 - A number that's too large for a 64-bit float is refused, and so is hexadecimal. One that's too small is 0.

@@ -47,7 +47,7 @@ demo/main.stet handles every type of family. To try it:
 | `Labels` | `get(name)`, and `items` in order of name. They can be compared, printed and used as a Map's key. `Labels.of` makes your own. |
 | `Histogram` | `buckets` in rising order, each with a `bound` and a cumulative `count`, and `sum` and `count` |
 | `Summary` | `quantiles` in rising order, each with a `rank` and a `value`, and `sum` and `count` |
-| `Problem` | `line`, the `family` if the line could be put down to one, and a `reason` to match on (see src/problems.stet). A syntax error also has a column, in bytes. It prints as a message. |
+| `Problem` | `line`, the `family` if enough of its name could be read, and a `reason` to match on (see src/problems.stet). A syntax error also has a column, in bytes. It prints as a message. |
 
 ## What it accepts
 - A sample is a name, optional labels in braces, a value, and an optional timestamp in milliseconds. A value is a decimal number, `+Inf`, `-Inf` or `NaN`.
@@ -131,7 +131,7 @@ fn main() {
 ## Limits
 - **The change between two scrapes' totals can be wrong,** since a total can't show which of its series restarted or went. If one series rises from 1000000 to 1000030, and another restarts from 50 and reaches 2, the total of the change is 32. But the change between the totals is 1000032, marked as restarted. If the others rise by more than was lost, it's too low instead, and isn't marked.
 - **A restart that has already passed the earlier numbers isn't seen.** If a counter was 5, and has restarted and reached 8, the change is 3.
-- **An earlier text that lost whole lines, and looks sound, still makes their series new.** Nothing puts it in doubt, so they give their lifetime counts.
+- **An earlier text that lost whole lines, and looks sound, still makes their series new.** Nothing puts it in doubt, so they give their lifetime counts. That goes for an error page that reads as a sample too, such as `Error 502`.
 - **A fall that only comes from rounding is a restart too.** Counts are subtracted as 64-bit floats, with no tolerance. If buckets go from 0.1 and 1.1 to 0.3 and 1.3, the second difference is just under the first, so the histogram is marked as restarted and gives its later numbers. Whole counts up to 2^53 are exact.
 - **A text that's cut short may look sound.** The last line needs no newline, so `a 1234` cut to `a 12` gives 12 and no problem, and a change may take that for a restart. Check that a download is whole before you parse it.
 - **Damage inside a name can still cost a bucket.** `h.bucket{le="2"} 10` and `h_bucketle="2"} 10` are reported with no family, and `h` is given without that bucket, so its estimates may be far off.
@@ -166,7 +166,7 @@ Besides examples, the tests try every byte in a name, every ASCII escape, and ge
 Proved of the three steps, for the reports of any two texts, and any names to ignore:
 - They always end, and never panic, given enough memory.
 - Each series of either report is in the change, or `left_out` lists it or its family, and never both. If two series differ only in ignored labels, and each is the other's only match, the later one stands for both.
-- A rejected family is always listed, and none of its series is given. But a line whose name can't be read may reject no family, so check both reports' `problems` too.
+- A rejected family is always listed, and none of its series is given. But most lines whose names can't be read reject no family, so check both reports' `problems` too.
 - Each series in a change has a later series' labels. Its numbers are that one's own, or come from comparing it with an earlier series of its family that agrees on every label that you didn't ignore.
 - If the earlier report is in doubt, no series of a counter, a histogram or a summary is marked as new, and each one that's given has an earlier series that agrees with it.
 - No counter in a change or a total is negative. Their histograms' counts are finite, aren't negative, never fall and end at the total, which is checked as each one is made.

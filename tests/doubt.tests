@@ -42,3 +42,9 @@ test "one sound family is enough, and only the earlier report can be in doubt" {
 test "a series that has another cause is listed once, with that" {
   expect told(change_between(parse(""), parse("# TYPE n counter\nn NaN"))) == [`n{} not_finite`]
 }
+
+// README.md gives this limit.
+test "an earlier text that looks sound isn't in doubt, whatever it lost" {
+  change = change_between(parse("Error 502"), parse("# TYPE n counter\nn 1000030"))
+  expect told(change) == [`n{} 1000030`, `n{} new`, `Error{} gone`]
+}
