@@ -1,24 +1,19 @@
 # Notes
 
-## Open questions
-- **Should a damaged name in a comment reject a histogram?** The ticket calls an unreadable name that starts with `h_bucket` a bucket line. A TYPE or HELP line can't hold a bucket, so here rule 14 is only for samples, and `# TYPE h_bucket, gauge` doesn't reject the histogram `h`.
-
 ## Rules that always hold
 1. The order in which I write a line's labels never changes which series it belongs to.
 2. If I publish the same series twice, I'm told, and neither value is picked for me.
-3. A histogram that I'm given has counts that never fall as its bounds rise, and they end at its total.
+3. Parsing, changes and totals never give me a negative counter. A histogram that they give me has finite counts that aren't negative, never fall as its bounds rise to +Inf, and end at its total.
 4. A name that ends in `_bucket`, `_sum` or `_count` joins a family only if that family's declared type allows it.
 5. No sample goes missing silently: it's in a family that I'm given, or a problem with a line number says why not.
 6. A broken family never costs me a sound one.
 7. No input crashes or hangs my program.
 8. Every series of either report is in the change, or I'm told why not, and never both. A matched pair goes by its later labels.
-9. Changes and totals never give me a negative counter, or a histogram that parsing would reject.
-10. An estimate stays within the bucket that holds its rank, and never falls as the rank rises.
-11. Two series that differ in a label that I didn't name are never matched.
-12. If I name no labels to ignore, series are matched just when their labels are equal, and none is ambiguous.
-13. If the earlier report is in doubt, no series of a counter, a histogram or a summary is given as new. It's in doubt if it has a problem that names no family, or has no sound family.
-14. A malformed sample that starts with a histogram's name and `_bucket`, and then a character that can't be in a name, rejects that histogram.
-15. No message has a control character from the text.
+9. An estimate stays within the bucket that holds its rank, and never falls as the rank rises.
+10. Two series that differ in a label that I didn't ignore are never matched. If I ignore none, series are matched just when their labels are equal, and none is ambiguous.
+11. If the earlier report is in doubt, no series of a counter, a histogram or a summary is given as new. It's in doubt if it has a problem that names no family, or has no sound family.
+12. A malformed sample that starts with a histogram's name and `_bucket`, and then a character that can't be in a name, rejects that histogram.
+13. No message has a control character from the text.
 
 ## Other rules
 ### Parsing
@@ -28,8 +23,8 @@
 - `a{b=""}` isn't the same series as `a`, and the label is kept as it was written.
 - Values are 64-bit floats, and are rounded before they're compared. So buckets of 9007199254740993 and then 9007199254740992 are accepted, as equal.
 - Names are ASCII letters, digits and `_`, and don't start with a digit. A metric's may have `:` too. Prometheus 3's quoted names are refused.
-- Apart from rule 14, a line whose name can't be read is reported, and rejects no family. So is `# HELP a{x="1"} text`, but labels after a TYPE line's name reject the family.
-- Rule 14's line is a bucket line like any other, so if `h` is a histogram and `h_bucket` is a gauge, `h_bucket, 1` rejects both.
+- A damaged name in a TYPE or HELP line is reported, and rejects no family, even in `# TYPE h_bucket, gauge` beside the histogram `h`. That goes for `# HELP a{x="1"} text` too, but labels after a TYPE line's name reject the family.
+- Rule 12's line is a bucket line like any other, so if `h` is a histogram and `h_bucket` is a gauge, `h_bucket, 1` rejects both.
 - A label's name can't be repeated in a line, and an unknown escape in its value is refused. In help, an unknown escape is kept as it was written.
 - Label values and help have to be UTF-8. CR LF, a byte order mark, blanks around tokens, a comma after the last label and a missing last newline are all accepted. Columns don't count a byte order mark.
 - A number that's too large for a 64-bit float is refused, and so is hexadecimal. One that's too small is 0.
@@ -50,7 +45,7 @@
 - A later series matches the earlier one of its family that agrees with it on all the labels that aren't ignored. The order of the names to ignore doesn't matter, nor does repeating one, or giving one that no series has.
 - Ignoring `le` or `quantile` does nothing to bounds and quantiles, but does apply where those are ordinary labels.
 - Series that differ only in ignored labels are ambiguous even if both reports have the same two, since those may have swapped values. They aren't ambiguous if the other report has none that agrees with them, and each is then unmatched, or gone. An ambiguous series that's in both reports is listed once.
-- A family is left out if either report rejected it, or else if its type differs. A series is left out if it's gone, it's ambiguous, its timestamp went back, its bounds differ, it's a counter that isn't finite, or rule 13 keeps it from being new. The first reason that applies is given, even for a series that's new or has restarted.
+- A family is left out if either report rejected it, or else if its type differs. A series is left out if it's gone, it's ambiguous, its timestamp went back, its bounds differ, it's a counter that isn't finite, or rule 11 keeps it from being new. The first reason that applies is given, even for a series that's new or has restarted.
 - A rejected family is listed even if the other report doesn't mention it. A family that's only in the earlier report isn't given, and each of its series is listed as gone, so with no series it leaves no trace.
 - Untyped is a type like any other, and types are compared even if a family has no series.
 - A timestamp that went back leaves out a gauge or an untyped series too. One that stayed the same doesn't.

@@ -143,7 +143,7 @@ pub proof fn ignoring_loses_no_series(
   prove have_no_repeats(later.families)
 }
 
-// Rules 11 and 12. A series is only compared with one of its own family that has its key, and keys
+// Rule 10. A series is only compared with one of its own family that has its key, and keys
 // are equal just if all the labels that weren't named are.
 pub proof fn no_other_series_is_matched(
   earlier: Report,
@@ -167,7 +167,7 @@ pub proof fn no_other_series_is_matched(
   keys_compare_other_labels(a, b, names)
 }
 
-// Rule 9, for counters. Histogram's own claims cover every histogram, however it was made.
+// Rule 3, for counters. Histogram's own claims cover every histogram, however it was made.
 pub proof fn no_counter_is_negative(
   first: [u8],
   second: [u8],
@@ -182,7 +182,7 @@ pub proof fn no_counter_is_negative(
   }
 }
 
-// Rule 10.
+// Rule 9.
 pub proof fn no_estimate_strays(histogram: Histogram, rank: F64, higher: F64) {
   require 0.0 <= rank <= higher <= 1.0
 
@@ -199,7 +199,7 @@ pub proof fn no_estimate_strays(histogram: Histogram, rank: F64, higher: F64) {
   never_falls(histogram, rank, higher)
 }
 
-// Rule 13. No lifetime count is marked as new, and none is given unmarked either.
+// Rule 11. No lifetime count is marked as new, and none is given unmarked either.
 pub proof fn doubt_makes_no_count_new(earlier: Report, later: Report, ignored: [Str]) {
   spec change = change_between(earlier, later, ignored)
   spec is_in_doubt = earlier.families.is_empty()
@@ -210,7 +210,7 @@ pub proof fn doubt_makes_no_count_new(earlier: Report, later: Report, ignored: [
   }
 }
 
-// Rule 14.
+// Rule 12.
 pub proof fn no_damaged_bucket_passes(text: [u8], index: Size, name: Str) {
   spec source = Source { lines: lines_of(text), kinds: declared_kinds(lines_of(text)) }
   spec report = parse(text)
