@@ -214,3 +214,42 @@ test "a HELP line whose name has labels is reported, and isn't its family's help
   expect problems_in(text) == ["line 1, column 8: expected a metric name"]
   expect names_in(text + "# HELP a\{x='2'} Two.") == ["a"]
 }
+
+test "help for a suffix starts a family of its own, and the samples still join the summary" {
+  report = parse("# TYPE s summary\n# HELP s_count Calls.\ns_sum 5\ns_count 2")
+  expect report.problems.is_empty()
+  [summary, suffixed] = report.families else panic("not two families")
+  expect summary.name == "s" and summary.help is none
+  expect summary.metrics is :summary([one]) and one.value.sum == 5.0 and one.value.count == 2.0
+  expect suffixed == Family { name: "s_count", help: "Calls.", metrics: :untyped([]) }
+}
+
+test "numbers are rounded before they're compared" {
+  expect parse("a 1e-999").families[0].metrics is :untyped([one]) and one.value == 0.0
+
+  report = parse("""
+    # TYPE h histogram
+    h_bucket\{le="1"} 9007199254740993
+    h_bucket\{le="+Inf"} 9007199254740992
+    h_count 9007199254740992
+    h_sum 1
+    """)
+  :histogram([rounded]) = (try report.family("h")).metrics else panic("not one histogram")
+  expect rounded.value.buckets.map(bucket => bucket.count)
+    == [9007199254740992.0, 9007199254740992.0]
+}
+
+test "a column doesn't count a byte order mark" {
+  expect problems_in("\u{feff}a\{b=x} 1") == ["line 1, column 5: a: expected a quoted label value"]
+}
+
+test "help that differs only by a blank at its end rejects the family" {
+  text = "# HELP a text\n# HELP a text \na 1"
+  expect problems_in(text) == ["line 2: a: line 1 has other help"] and names_in(text).is_empty()
+}
+
+test "a CR alone doesn't end a line" {
+  report = parse("# HELP a One.\ra 1")
+  expect report.problems.is_empty()
+  expect report.families == [Family { name: "a", help: "One.\ra 1", metrics: :untyped([]) }]
+}

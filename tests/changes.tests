@@ -159,3 +159,77 @@ test "totals hide a restart, so the change has to come first" {
   expect listed(totals(change_between(earlier, later).families[0], [])) == [`{} 32`]
   expect told(change_between(totaled(earlier), totaled(later))) == [`n{} 1000032`, `n{} restarted`]
 }
+
+test "a restart that has passed the earlier number isn't seen" {
+  expect told(change_between(parse(counter("n", 5)), parse(counter("n", 8)))) == [`n{} 3`]
+}
+
+test "a series that loses an empty label is new, and the earlier one is gone" {
+  earlier = sound_report(["# TYPE n counter", `n{p=""} 1000000`])
+  later = sound_report(["# TYPE n counter", "n 1000030"])
+  expect told(change_between(earlier, later)) == [`n{} 1000030`, `n{} new`, `n{p=""} gone`]
+}
+
+test "a counter that's declared without its _total isn't subtracted" {
+  earlier = sound_report(["# TYPE r counter", "r_total 100"])
+  later = sound_report(["# TYPE r counter", "r_total 130"])
+  change = change_between(earlier, later)
+  expect change.families is [declared, total]
+    and declared.name == "r"
+    and declared.metrics is :counter([])
+    and total.metrics is :untyped(_)
+  expect told(change) == [`r_total{} 130`]
+}
+
+test "a histogram's lines are new untyped families if its later TYPE is misspelled" {
+  earlier = sound_report([histogram_lines("h", "", "+Inf: 2", 3.0)])
+  later = parse(histogram_lines("h", "", "+Inf: 6", 9.0).replace("histogram", "histogramm"))
+  change = change_between(earlier, later)
+  expect change.families.all(family => family.metrics is :untyped(_))
+  expect told(change) == [
+    `h_sum{} 9`,
+    `h_bucket{le="+Inf"} 6`,
+    `h_count{} 6`,
+    `h_sum{} new`,
+    `h_bucket{le="+Inf"} new`,
+    `h_count{} new`,
+    "h rejected",
+  ]
+}
+
+test "what's left out is in order: rejected families, the later report's, the earlier report's" {
+  earlier = parse("""
+    # TYPE a counter
+    a\{k="1"} 1
+    a\{k="2"} 1
+    o 1
+    # TYPE b counter
+    b\{k="1"} 5 9
+    b\{k="2"} 1
+    x 1
+    x 1
+    # TYPE t gauge
+    """)
+
+  later = parse("""
+    # TYPE b counter
+    b\{k="1"} 6 8
+    # TYPE t counter
+    # TYPE a counter
+    a\{k="2"} NaN
+    y ?
+    """)
+
+  change = change_between(earlier, later)
+  expect change.families.map(family => (family.name, listed(family))) == [("b", []), ("a", [])]
+  expect omitted(change) == [
+    "x rejected",
+    "y rejected",
+    `b{k="1"} earlier_timestamp`,
+    `b{k="2"} gone`,
+    "t other_type",
+    `a{k="2"} not_finite`,
+    `a{k="1"} gone`,
+    `o{} gone`,
+  ]
+}

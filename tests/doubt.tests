@@ -48,3 +48,29 @@ test "an earlier text that looks sound isn't in doubt, whatever it lost" {
   change = change_between(parse("Error 502"), parse("# TYPE n counter\nn 1000030"))
   expect told(change) == [`n{} 1000030`, `n{} new`, `Error{} gone`]
 }
+
+test "with a label ignored, a pair is compared, and the rest are ambiguous or in doubt" {
+  earlier = parse("""
+    # TYPE n counter
+    n\{k="1",r="a"} 5
+    n\{k="2",r="a"} 1
+    n\{k="2",r="b"} 1
+    ?
+    """)
+
+  later = parse("""
+    # TYPE n counter
+    n\{k="1",r="b"} 9
+    n\{k="2",r="a"} 2
+    n\{k="3",r="a"} 7
+    n\{k="3",r="b"} 7
+    """)
+
+  expect told(change_between(earlier, later, ["r"])) == [
+    `n{k="1",r="b"} 4`,
+    `n{k="2",r="a"} ambiguous`,
+    `n{k="3",r="a"} in_doubt`,
+    `n{k="3",r="b"} in_doubt`,
+    `n{k="2",r="b"} ambiguous`,
+  ]
+}

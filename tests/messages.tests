@@ -26,6 +26,13 @@ test "so does a failed total" {
     and "{error}" == "h{shown}: these histograms have different bounds"
 }
 
+test "a label that looks like an escape isn't shown as the character that it names" {
+  earlier = sound_report(["n\{p='\u{1b}'} 1", `n{p="\\x1b"} 1`])
+  [real, lookalike] = change_between(earlier, parse("")).left_out else panic("not two omissions")
+  expect "{real}".starts_with(`n{p="\x1b"}: `)
+  expect "{lookalike}".starts_with(`n{p="\\x1b"}: `)
+}
+
 fn is_control(char: Char) -> Bool { Int(char) <= 0x1f or 0x7f <= Int(char) <= 0x9f }
 
 test "just the control characters are escaped, wherever in a message they are" {
