@@ -8,8 +8,6 @@ pub module
 must not panic
 
 import ./src/assembly
-import ./src/changes
-import ./src/differences
 import ./src/estimates
 import ./src/families { has_no_negative_counter }
 import ./src/histograms
@@ -18,7 +16,9 @@ import ./src/labels
 import ./src/lines
 import ./src/meaning { Source, described_counter_is_not_negative }
 import ./src/problems { blames }
+import ./src/report_change
 import ./src/series
+import ./src/series_change
 import ./src/totals as adding
 
 pub type Family = families.Family
@@ -37,10 +37,10 @@ pub type Role = kinds.Role
 pub type SyntaxError = lines.SyntaxError
 pub type Mistake = lines.Mistake
 
-pub type Change = changes.Change
-pub type SeriesId = changes.SeriesId
-pub type Omission = changes.Omission
-pub type Cause = differences.Cause
+pub type Change = report_change.Change
+pub type SeriesId = report_change.SeriesId
+pub type Omission = report_change.Omission
+pub type Cause = series_change.Cause
 pub type BadTotal = adding.BadTotal
 pub type Obstacle = adding.Obstacle
 pub type Estimate = estimates.Estimate
@@ -104,7 +104,7 @@ pub fn change_between(earlier: Report, later: Report, ignored: [Str] = []) -> Ch
   claim never panics
 
   rejected = earlier.rejected().union(later.rejected())
-  changes.between(
+  report_change.between(
     earlier.families,
     later.families,
     rejected,

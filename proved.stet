@@ -2,7 +2,6 @@
 
 import ./metriclines { Report, change_between, estimate, lines_of, parse, totals }
 import ./src/assembly { declared_kinds }
-import ./src/changes { has_successor, is_change_of }
 import ./src/estimates { holds_rank, is_exact_at_edge, is_within, never_falls }
 import ./src/families {
   Family, Metrics, Series, has_no_negative_counter, has_series, have_no_negative_counter,
@@ -15,6 +14,7 @@ import ./src/lines { Sample }
 import ./src/meaning { Placed, Source, first_kind, parsed, place, placed }
 import ./src/problems { Problem, blames, has_duplicate }
 import ./src/readings { Reading }
+import ./src/report_change { has_successor, is_change_of }
 
 // Rule 2. Of two valid samples for the same part of a series, the later is reported, and neither
 // is given to the caller.
@@ -217,7 +217,7 @@ pub proof fn no_damaged_bucket_passes(text: [u8], index: Size, name: Str) {
 
   claim if source.kinds.get(name) == :histogram
       and source.lines.get(index) is some(line)
-      and parsed(line) is :malformed(:sample(start) | :damaged_name(start), _)
+      and parsed(line) is :malformed(:sample(start) | :bad_sample_name(start), _)
       and start.bytes == name.bytes + "_bucket".bytes {
     any problem in report.problems { problem.line == index + 1 and problem.family == name }
       and every family in report.families { family.name != name }

@@ -86,9 +86,9 @@ fn Assembly.add_line(edit self, text: [u8], line: Int) {
     :malformed(:family(name), error) => @reject(name, line, :malformed(error))
     :malformed(:sample(name), error) => @reject_sample(name, line, error)
     // A histogram that lacks a bucket still looks sound, unlike one that lacks its sum or count.
-    :malformed(:damaged_name(start), error) if is_bucket_name(start, @kinds) =>
+    :malformed(:bad_sample_name(start), error) if is_bucket_name(start, @kinds) =>
       @reject_sample(start, line, error)
-    :malformed(:unknown | :damaged_name(_), error) =>
+    :malformed(:bad_declaration_name | :bad_sample_name(_), error) =>
       @problems.push(Problem { line, family: none, reason: :malformed(error) })
   }
 }

@@ -12,12 +12,12 @@ pub type Line =
 
 pub data Sample { name: Str, labels: Labels, value: F64, timestamp_ms: Int? }
 
-// What a malformed line was about, if it could be read that far.
+// What a malformed line was about. A bad name is one that's damaged or missing.
 pub type Subject =
-  | unknown
-  | family(name: Str)
+  | family(name: Str)  // A TYPE or HELP line.
   | sample(name: Str)
-  | damaged_name(start: Str)  // A sample's, up to the first byte that can't be in a name.
+  | bad_declaration_name         // A TYPE or HELP line.
+  | bad_sample_name(start: Str)  // The start, which may be empty, is all that could be in a name.
 
 // The column counts bytes, from 1.
 pub data SyntaxError { column: Int, mistake: Mistake }
@@ -60,7 +60,7 @@ pub fn parse_line(line: [u8]) -> Line {
 
   start = cursor.at
   name = cursor.metric_name(blanks_or_brace) catch error {
-    return :malformed(:damaged_name(line[start..].span(metric_name_bytes).as_str()), error)
+    return :malformed(:bad_sample_name(line[start..].span(metric_name_bytes).as_str()), error)
   }
 
   :sample(cursor.sample(name) catch error { return :malformed(:sample(name), error) })
@@ -73,7 +73,7 @@ fn parse_comment(take cursor: Cursor) -> Line {
   // Labels after the name would pass for help. In a TYPE line they're refused as its kind, which
   // rejects the family, so that it doesn't pass for an untyped one.
   ends = if keyword == "HELP" { blanks } else { blanks_or_brace }
-  name = cursor.metric_name(ends) catch error { return :malformed(:unknown, error) }
+  name = cursor.metric_name(ends) catch error { return :malformed(:bad_declaration_name, error) }
   {
     if keyword == "HELP" { Line.help(name, cursor.help()) } else { Line.kind(name, cursor.kind()) }
   } catch error {

@@ -90,8 +90,8 @@ test "a mistake is reported at its column" {
 test "a malformed line keeps its name, if that could be read" {
   expect parse_line("a one") is :malformed(:sample("a"), _)
   expect parse_line("# TYPE a meter") is :malformed(:family("a"), _)
-  expect parse_line(" a.b 1") is :malformed(:damaged_name("a"), _)
-  expect parse_line("# TYPE a.b gauge") is :malformed(:unknown, _)
+  expect parse_line(" a.b 1") is :malformed(:bad_sample_name("a"), _)
+  expect parse_line("# TYPE a.b gauge") is :malformed(:bad_declaration_name, _)
 }
 
 // The alphabets are spelled out, so that they share nothing with the parser's sets.

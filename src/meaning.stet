@@ -43,11 +43,11 @@ pub spec fn is_about(text: [u8], family: Str, kinds: Kinds) -> Bool {
   opaque
 
   match parsed(text) {
-    :ignored | :malformed(:unknown, _) => false
+    :ignored | :malformed(:bad_declaration_name, _) => false
     :help(name, _) | :kind(name, _) | :malformed(:family(name), _) => name == family
     :sample(sample) => leads_to(sample.name, family, kinds)
     :malformed(:sample(name), _) => leads_to(name, family, kinds)
-    :malformed(:damaged_name(start), _) =>
+    :malformed(:bad_sample_name(start), _) =>
       is_bucket_name(start, kinds) and leads_to(start, family, kinds)
   }
 }
@@ -106,8 +106,9 @@ pub spec fn fits(problem: Problem, text: [u8], kinds: Kinds) -> Bool {
   if problem.family is some(name) {
     is_about(text, name, kinds)
   } else {
-    parsed(text) is :malformed(:unknown, _)
-      or (parsed(text) is :malformed(:damaged_name(start), _) and not is_bucket_name(start, kinds))
+    parsed(text) is :malformed(:bad_declaration_name, _)
+      or (parsed(text) is :malformed(:bad_sample_name(start), _)
+        and not is_bucket_name(start, kinds))
   }
 }
 

@@ -145,8 +145,8 @@ spec fn is_complete(readings: [Reading], kind: Kind) -> Bool {
 
   match kind {
     :counter | :gauge | :untyped => has_role(readings, :value)
-    :histogram => has_totals(readings) and is_cumulative(readings)
-    :summary => has_totals(readings)
+    :histogram => has_sum_and_count(readings) and is_cumulative(readings)
+    :summary => has_sum_and_count(readings)
   }
 }
 
@@ -158,7 +158,7 @@ pub spec fn is_value_of(value: F64, readings: [Reading]) -> Bool {
 pub spec fn is_histogram_of(histogram: Histogram, readings: [Reading]) -> Bool {
   opaque
 
-  has_totals(readings)
+  has_sum_and_count(readings)
     and every reading in readings {
       match reading.role {
         :bucket => any bucket in histogram.buckets { is_at(reading, bucket.bound, bucket.count) }
@@ -177,7 +177,7 @@ pub spec fn is_histogram_of(histogram: Histogram, readings: [Reading]) -> Bool {
 pub spec fn is_summary_of(summary: Summary, readings: [Reading]) -> Bool {
   opaque
 
-  has_totals(readings)
+  has_sum_and_count(readings)
     and every reading in readings {
       match reading.role {
         :quantile => any one in summary.quantiles { is_at(reading, one.rank, one.value) }
@@ -201,7 +201,7 @@ spec fn has_role(readings: [Reading], role: Role) -> Bool {
   any reading in readings { reading.role == role }
 }
 
-spec fn has_totals(readings: [Reading]) -> Bool {
+spec fn has_sum_and_count(readings: [Reading]) -> Bool {
   has_role(readings, :sum) and has_role(readings, :count)
 }
 

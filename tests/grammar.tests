@@ -169,8 +169,8 @@ fn found(line: [u8]) -> Text {
       labels = sample.labels.items.map(label => (label.name, label.value))
       describe_sample(sample.name, labels, sample.value, sample.timestamp_ms)
     }
-    :malformed(:unknown, _) => "nameless"
-    :malformed(:damaged_name(start), _) => "bad name from {start}"
+    :malformed(:bad_declaration_name, _) => "nameless"
+    :malformed(:bad_sample_name(start), _) => "bad name from {start}"
     :malformed(:family(name), _) => "bad declaration {name}"
     :malformed(:sample(name), _) => "bad sample {name}"
   }

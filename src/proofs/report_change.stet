@@ -1,6 +1,6 @@
-// How far a change has got, for the claims in changes.stet.
+// How far a change has got, for the claims in report_change.stet.
 
-part of changes
+part of report_change
 
 spec fn has_name(families: [Family], name: Str) -> Bool {
   any family in families { family.name == name }

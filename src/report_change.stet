@@ -1,8 +1,7 @@
 // Matches the families and series of two reports, and collects what happened to each.
 
-part proofs/changes
+part proofs/report_change
 
-import ./differences { Cause, Outcome, of_counter, of_gauge, of_histogram, of_summary, outcome_of }
 import ./families {
   Family, Metrics, Series, are_distinct, has_distinct_series, has_labels, has_no_negative_counter,
   have_no_negative_counter, have_no_repeats, includes, is_among, kind_of,
@@ -10,6 +9,9 @@ import ./families {
 import ./labels { Label, Labels, key_of }
 import ./matching { count_with, match_series }
 import ./messages { has_no_control, printable }
+import ./series_change {
+  Cause, Outcome, of_counter, of_gauge, of_histogram, of_summary, outcome_of,
+}
 
 // The families have the later report's order, help, lines and timestamps. The series that are new
 // or have restarted are among them, with their later numbers.
