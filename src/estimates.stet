@@ -1,4 +1,5 @@
-// Estimates a quantile from a histogram's buckets.
+// Estimates a quantile from a histogram's buckets. Two numbers here run from 0 to 1. A rank is a
+// count divided by the total, and a position is how far something lies into one bucket.
 
 part proofs/estimates
 
@@ -13,12 +14,11 @@ BadRank is Shown {
   fn text(self) -> Text { "a rank has to be from 0 to 1, and not {@rank}" }
 }
 
-// A bucket's bound, and its count as a share of the total. Counts are turned into ranks, and never
+// A bucket's bound, and the rank that its count reaches. Counts are turned into ranks, and never
 // the other way, since a rank times the total can round past a bucket: 0.55 * 100 is over 55.
 data Edge { bound: F64, rank: F64 }
 
-// What's below the first bucket.
-const floor = Edge { bound: -F64.infinity(), rank: 0.0 }
+const below_first_bucket = Edge { bound: -F64.infinity(), rank: 0.0 }
 
 pub fn estimate(histogram: Histogram, rank: F64) -> Estimate? fails BadRank {
   claim fails == (rank < 0.0 or rank > 1.0 or rank.is_nan())
@@ -43,7 +43,7 @@ pub fn estimate(histogram: Histogram, rank: F64) -> Estimate? fails BadRank {
   // The last bucket holds the total, so one is found unless that's zero.
   buckets = histogram.buckets
   total = histogram.count
-  proof whole_share_is_one(total)
+  proof rank_of_total_is_one(total)
   at = try buckets.find_where(bucket => bucket.count > 0.0 and bucket.count / total >= rank)
   highest = try buckets.last_where(bucket => bucket.bound.is_finite())
   if buckets[at].bound == F64.infinity() {
@@ -56,7 +56,7 @@ pub fn estimate(histogram: Histogram, rank: F64) -> Estimate? fails BadRank {
 }
 
 fn edge_of(histogram: Histogram, at: Int) -> Edge {
-  bucket = histogram.buckets.get(at) else return floor
+  bucket = histogram.buckets.get(at) else return below_first_bucket
   Edge { bound: bucket.bound, rank: bucket.count / histogram.count }
 }
 
@@ -69,22 +69,22 @@ fn value_at(rank: F64, below: Edge, top: Edge) -> F64 {
   claim if rank == top.rank { result == top.bound }
 
   if rank == top.rank or (not below.bound.is_finite() and top.bound <= 0.0) { return top.bound }
-  proof share_is_a_fraction(rank, below.rank, top.rank)
+  proof position_is_a_fraction(rank, below.rank, top.rank)
   start = if below.bound.is_finite() { below.bound } else { 0.0 }
   interpolate(start, top.bound, (rank - below.rank) / (top.rank - below.rank))
 }
 
-// Neither formula would do alone. The first can fall by a rounding as the share rises, unless the
-// ends have opposite signs, and it's just then that the second's width can overflow.
-fn interpolate(low: F64, high: F64, share: F64) -> F64 {
-  proved require low.is_finite() and high.is_finite() and low < high and 0.0 <= share <= 1.0
+// Neither formula would do alone. The first can fall by a rounding as the position rises, unless
+// the ends have opposite signs, and it's just then that the second's width can overflow.
+fn interpolate(low: F64, high: F64, position: F64) -> F64 {
+  proved require low.is_finite() and high.is_finite() and low < high and 0.0 <= position <= 1.0
 
   claim low <= result <= high
 
-  if low < 0.0 < high { return (1.0 - share) * low + share * high }
+  if low < 0.0 < high { return (1.0 - position) * low + position * high }
 
   // The width is rounded, so adding all of it could miss high, on either side.
-  if share == 1.0 { high } else { min(low + share * (high - low), high) }
+  if position == 1.0 { high } else { min(low + position * (high - low), high) }
 }
 
 // This is the lowest bucket that reaches the rank.
@@ -108,7 +108,7 @@ pub spec fn is_within(found: Estimate, buckets: [Bucket], at: Int) -> Bool {
     and (if not low.is_finite() { found.value >= min(bucket.bound, 0.0) })
 }
 
-// If the rank is just the bucket's share of the total, the estimate is its bound.
+// If the rank is just the one that the bucket's count reaches, the estimate is its bound.
 pub spec fn is_exact_at_edge(found: Estimate, histogram: Histogram, at: Int, rank: F64) -> Bool {
   bucket = histogram.buckets.get(at) else return false
   if bucket.count / histogram.count == rank and bucket.bound.is_finite() {

@@ -27,7 +27,7 @@ test estimated {
   "+Inf: 5", 0.5                         => none
 }
 
-test "a bucket holds the rank that's its share, whichever way rank times the total rounds" {
+test "a bucket holds the rank at its edge, whichever way rank times the total rounds" {
   expect estimated("1: 55, 100: 55, 200: 100, +Inf: 100", 0.55) == about(1.0)
   expect estimated("1: 55, 100: 55, 200: 100, +Inf: 100", 0.775) is some(found)
     and (found.value - 150.0).abs() < 1e-12

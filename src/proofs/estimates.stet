@@ -23,19 +23,19 @@ spec fn is_found_at(found: Estimate, histogram: Histogram, at: Int, rank: F64) -
     and is_interpolated(found, histogram, at, rank)
 }
 
-proof fn product_is_at_most(share: F64, whole: F64) {
-  require 0.0 <= share <= 1.0, 0.0 <= whole < F64.infinity()
+proof fn product_is_at_most(position: F64, width: F64) {
+  require 0.0 <= position <= 1.0, 0.0 <= width < F64.infinity()
 
-  claim 0.0 <= share * whole <= whole
+  claim 0.0 <= position * width <= width
 }
 
-proof fn product_never_falls(a: F64, b: F64, whole: F64) {
-  require 0.0 <= a <= b <= 1.0, 0.0 <= whole < F64.infinity()
+proof fn product_never_falls(a: F64, b: F64, width: F64) {
+  require 0.0 <= a <= b <= 1.0, 0.0 <= width < F64.infinity()
 
-  claim a * whole <= b * whole
+  claim a * width <= b * width
 }
 
-proof fn share_is_a_fraction(rank: F64, below: F64, top: F64) {
+proof fn position_is_a_fraction(rank: F64, below: F64, top: F64) {
   require 0.0 <= below <= rank <= top < F64.infinity(), below < top
 
   claim 0.0 <= (rank - below) / (top - below) <= 1.0
@@ -44,7 +44,7 @@ proof fn share_is_a_fraction(rank: F64, below: F64, top: F64) {
   prove 0.0 < top - below < F64.infinity()
 }
 
-proof fn share_never_falls(a: F64, b: F64, below: F64, top: F64) {
+proof fn position_never_falls(a: F64, b: F64, below: F64, top: F64) {
   require 0.0 <= below <= a <= b < top <= 1.0
 
   claim (a - below) / (top - below) <= (b - below) / (top - below)
@@ -53,7 +53,7 @@ proof fn share_never_falls(a: F64, b: F64, below: F64, top: F64) {
   prove 0.0 < top - below <= 1.0
 }
 
-proof fn whole_share_is_one(total: F64) {
+proof fn rank_of_total_is_one(total: F64) {
   claim if 0.0 < total < F64.infinity() { total / total == 1.0 }
 }
 
@@ -63,13 +63,13 @@ proof fn edges_surround_rank(histogram: Histogram, at: Size, rank: F64) {
 
   claim is_between(rank, edge_of(histogram, at - 1), edge_of(histogram, at))
 
-  share_is_at_most_one(histogram.buckets[at].count, histogram.count)
+  rank_is_at_most_one(histogram.buckets[at].count, histogram.count)
   if at > 0 {
-    share_is_at_most_one(histogram.buckets[at - 1].count, histogram.count)
+    rank_is_at_most_one(histogram.buckets[at - 1].count, histogram.count)
   }
 }
 
-proof fn share_is_at_most_one(count: F64, total: F64) {
+proof fn rank_is_at_most_one(count: F64, total: F64) {
   require 0.0 <= count <= total < F64.infinity(), 0.0 < total
 
   claim 0.0 <= count / total <= 1.0
@@ -102,8 +102,8 @@ proof fn value_never_falls(a: F64, b: F64, below: Edge, top: Edge) {
   }
 
   if a <= b < top.rank and is_between(a, below, top) and is_between(b, below, top) {
-    share_is_a_fraction(b, below.rank, top.rank)
-    share_never_falls(a, b, below.rank, top.rank)
+    position_is_a_fraction(b, below.rank, top.rank)
+    position_never_falls(a, b, below.rank, top.rank)
     if below.bound.is_finite() or top.bound > 0.0 {
       interpolation_never_falls(
         if below.bound.is_finite() { below.bound } else { 0.0 },
