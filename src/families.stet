@@ -193,6 +193,10 @@ pub spec fn is_among<T: Owned>(labels: Labels, series: [Series<T>]) -> Bool {
   any one in series { one.labels == labels }
 }
 
+pub spec fn is_lost<T: Owned>(labels: Labels, before: [Series<T>], after: [Series<T>]) -> Bool {
+  is_among(labels, before) and not is_among(labels, after)
+}
+
 // No family and no series is there twice. That's so of every report that comes from parsing.
 pub spec fn have_no_repeats(families: [Family]) -> Bool {
   families.all_distinct(family => family.name)

@@ -4,10 +4,10 @@ part proofs/report_change
 
 import ./families {
   Family, Metrics, Series, are_distinct, has_distinct_series, has_labels, has_no_negative_counter,
-  have_no_negative_counter, have_no_repeats, includes, is_among, kind_of,
+  have_no_negative_counter, have_no_repeats, includes, is_among, is_lost, kind_of,
 }
-import ./labels { Label, Labels, key_of }
-import ./matching { count_with, match_series }
+import ./labels { Labels, key_of }
+import ./matching { Matcher, count_with }
 import ./messages { has_no_control, printable }
 import ./series_change {
   Cause, Outcome, of_counter, of_gauge, of_histogram, of_summary, outcome_of,
@@ -253,108 +253,10 @@ fn Change.compare_series<T: Owned + Copy>(
     )
   }
 
-  if ignored.is_empty() {
-    @compare_exactly(family, earlier, later, is_in_doubt, rule)
-  } else {
-    @compare_ignoring(family, earlier, later, ignored, is_in_doubt, rule)
-  }
-}
-
-// No match can be ambiguous here, so this needn't look ahead, and is faster for it.
-fn Change.compare_exactly<T: Owned + Copy>(
-  edit self,
-  family: Str,
-  earlier: [Series<T>],
-  later: [Series<T>],
-  is_in_doubt: Bool,
-  rule: fn(read T?, T) -> Outcome<T>,
-) -> List<Series<T>> {
-  claim identical(@families, old @families)
-  claim every one in result { comes_from(one, earlier, later, Set(), rule) }
-  claim @has_marked_new(old @new, family, labels => not is_in_doubt and is_among(labels, later))
-  claim if is_in_doubt {
-    every one in result { has_match(one.labels, earlier, Set()) }
-  }
-
-  claim if are_distinct(later) {
-    @has_left_out(
-      old @left_out,
-      family,
-      labels => is_lost(labels, earlier, result) or is_lost(labels, later, result),
-    )
-  }
-
+  var matcher = Matcher.new(earlier, later, ignored)
   var given = List<Series<T>>()
-  var unmatched = by_labels(earlier)
   for at, one in later {
-    invariant identical(@families, old @families)
-    invariant every made in given { comes_from(made, earlier, later[..at], Set(), rule) }
-    invariant @has_marked_new(
-      old @new,
-      family,
-      labels => not is_in_doubt and is_among(labels, later),
-    )
-    invariant if is_in_doubt {
-      every made in given { has_match(made.labels, earlier, Set()) }
-    }
-
-    invariant every labels: Labels {
-      if unmatched.get(labels.items) is some(found) { is_found(found, labels, earlier) }
-    }
-
-    invariant every labels: Labels {
-      unmatched.has(labels.items) == is_lost(labels, earlier, later[..at])
-    }
-
-    invariant if are_distinct(later) {
-      @has_left_out(old @left_out, family, labels => is_lost(labels, later[..at], given))
-    }
-
-    outcome = outcome_of(unmatched.swap_remove(one.labels.items), one, rule)
-    @record(family, one, outcome, is_in_doubt, edit given)
-  }
-
-  spec compared = @left_out
-  for at, one in earlier {
-    invariant identical(@families, old @families)
-    invariant @has_left_out(compared, family, labels => is_lost(labels, earlier[..at], later))
-
-    if unmatched.has(one.labels.items) { @leave_out(family, one.labels, :gone) }
-  }
-
-  given
-}
-
-fn Change.compare_ignoring<T: Owned + Copy>(
-  edit self,
-  family: Str,
-  earlier: [Series<T>],
-  later: [Series<T>],
-  ignored: Set<Str>,
-  is_in_doubt: Bool,
-  rule: fn(read T?, T) -> Outcome<T>,
-) -> List<Series<T>> {
-  claim identical(@families, old @families)
-  claim every one in result { comes_from(one, earlier, later, ignored, rule) }
-  claim @has_marked_new(old @new, family, labels => not is_in_doubt and is_among(labels, later))
-  claim if is_in_doubt {
-    every one in result { has_match(one.labels, earlier, ignored) }
-  }
-
-  claim if are_distinct(later) {
-    @has_left_out(
-      old @left_out,
-      family,
-      labels => (is_lost(labels, earlier, result)
-          and not is_relabeled(labels, earlier, later, ignored))
-        or is_lost(labels, later, result),
-    )
-  }
-
-  matches = match_series(earlier, later, ignored)
-  var given = List<Series<T>>()
-  var ambiguous = Set<[Label]>()  // So that a series that's in both reports is listed once.
-  for at, one in later {
+    invariant matcher.has_reached(at, earlier, later, ignored)
     invariant identical(@families, old @families)
     invariant every made in given { comes_from(made, earlier, later[..at], ignored, rule) }
     invariant @has_marked_new(
@@ -366,23 +268,14 @@ fn Change.compare_ignoring<T: Owned + Copy>(
       every made in given { has_match(made.labels, earlier, ignored) }
     }
 
-    invariant every labels: Labels {
-      ambiguous.has(labels.items) == any i in 0..at {
-        later[i].labels == labels and matches.of_later[i] is :ambiguous
-      }
-    }
-
     invariant if are_distinct(later) {
       @has_left_out(old @left_out, family, labels => is_lost(labels, later[..at], given))
     }
 
-    outcome = match matches.of_later[at] {
+    outcome = match matcher.match_later(at, one.labels) {
       :one(before) => outcome_of(earlier[before], one, rule)
       :nothing => outcome_of(none, one, rule)
-      :ambiguous => {
-        ambiguous.put(one.labels.items)
-        :left_out(:ambiguous)
-      }
+      :ambiguous => :left_out(:ambiguous)
     }
 
     @record(family, one, outcome, is_in_doubt, edit given)
@@ -398,12 +291,8 @@ fn Change.compare_ignoring<T: Owned + Copy>(
         and not is_relabeled(labels, earlier, later, ignored),
     )
 
-    match matches.of_earlier[at] {
-      :one(_) => {}
-      :nothing => @leave_out(family, one.labels, :gone)
-      :ambiguous => if not ambiguous.has(one.labels.items) {
-        @leave_out(family, one.labels, :ambiguous)
-      }
+    if matcher.cause_for_earlier(at, one.labels) is some(cause) {
+      @leave_out(family, one.labels, cause)
     }
   }
 
@@ -452,17 +341,5 @@ fn by_name(families: [Family]) -> Map<Str, read Family> {
 
   var index = Map<Str, read Family>()
   for family in families { index.put(family.name, family) }
-  index
-}
-
-// This only borrows, since copying labels takes about as long as parsing them did.
-fn by_labels<T: Owned>(series: [Series<T>]) -> Map<[Label], read Series<T>> {
-  claim every labels: Labels { result.has(labels.items) == is_among(labels, series) }
-  claim every labels: Labels {
-    if result.get(labels.items) is some(found) { is_found(found, labels, series) }
-  }
-
-  var index = Map<[Label], read Series<T>>()
-  for one in series { index.put(one.labels.items, one) }
   index
 }

@@ -61,3 +61,33 @@ spec fn are_placed<T: Owned>(
     place < groups.size and groups.key_at(place) == key_of(series[at].labels, ignored)
   }
 }
+
+// The matcher is for these series, and has been asked about this many of the later ones.
+pub spec fn Matcher.has_reached<T: Owned>(
+  self,
+  count: Int,
+  earlier: [Series<T>],
+  later: [Series<T>],
+  ignored: Set<Str>,
+) -> Bool {
+  0 <= count <= later.size and match self {
+    :exact(unmatched) => ignored.is_empty()
+      and every labels: Labels {
+        unmatched.has(labels.items) == is_lost(labels, earlier, later[..count])
+      }
+      and every labels: Labels {
+        if unmatched.get(labels.items) is some(at) {
+          earlier.get(at) is some(one) and one.labels == labels
+        }
+      }
+    :grouped(matches, ambiguous) => matches.of_earlier.size == earlier.size
+      and matches.of_later.size == later.size
+      and every at, found in matches.of_earlier { is_match(found, at, earlier, later, ignored) }
+      and every at, found in matches.of_later { is_match(found, at, later, earlier, ignored) }
+      and every labels: Labels {
+        ambiguous.has(labels.items) == any i in 0..count {
+          later[i].labels == labels and matches.of_later[i] is :ambiguous
+        }
+      }
+  }
+}

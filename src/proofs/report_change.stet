@@ -68,10 +68,6 @@ spec fn are_matched(given: Metrics, earlier: Metrics, ignored: Set<Str>) -> Bool
   }
 }
 
-spec fn is_lost<T: Owned>(labels: Labels, before: [Series<T>], after: [Series<T>]) -> Bool {
-  is_among(labels, before) and not is_among(labels, after)
-}
-
 spec fn is_dropped(
   labels: Labels,
   earlier: Metrics,
@@ -193,8 +189,4 @@ spec fn comes_from<T: Owned + Copy>(
           and identical(made.value, value)
       })
   }
-}
-
-spec fn is_found<T: Owned>(found: Series<T>, labels: Labels, series: [Series<T>]) -> Bool {
-  any one in series { one.labels == labels and identical(one, found) }
 }
