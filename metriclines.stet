@@ -103,14 +103,13 @@ pub fn change_between(earlier: Report, later: Report, ignored: [Str] = []) -> Ch
   claim terminates
   claim never panics
 
-  rejected = earlier.rejected().union(later.rejected())
-  report_change.between(
-    earlier.families,
-    later.families,
-    rejected,
-    Set.of(ignored),
-    earlier.is_in_doubt(),
-  )
+  report_change.between(report_change.Inputs {
+    earlier: earlier.families,
+    later: later.families,
+    rejected: earlier.rejected().union(later.rejected()),
+    ignored: Set.of(ignored),
+    is_earlier_in_doubt: earlier.is_in_doubt(),
+  })
 }
 
 // It may have lost series that nothing in it names, as it would after a failed fetch.

@@ -78,28 +78,31 @@ pub spec fn Change.has_no_new_count(
 // Its numbers count from the service's start.
 spec fn accumulates(metrics: Metrics) -> Bool { kind_of(metrics) is not :gauge | :untyped }
 
-// Takes the sound families of each report, the names that either one rejected, and whether the
-// earlier one is in doubt.
-pub fn between(
-  earlier: [Family],
+// What a change is made from.
+pub data Inputs {
+  earlier: [Family],  // Each report's sound families.
   later: [Family],
-  rejected: Set<Str>,
+  rejected: Set<Str>,  // The families that either report rejected.
   ignored: Set<Str>,
-  is_in_doubt: Bool,
-) -> Change {
-  claim if have_no_repeats(earlier) and have_no_repeats(later) {
-    every name: Str, labels: Labels {
-      if rejected.has(name) or includes(earlier, name, labels) or includes(later, name, labels) {
-        result.accounts_for(name, labels)
-          or (not rejected.has(name) and has_successor(name, labels, earlier, later, ignored))
-      }
-    }
-  }
+  is_earlier_in_doubt: Bool,
+}
 
-  claim every family in result.families { is_change_of(family, earlier, later, ignored) }
-  claim if have_no_negative_counter(later) { have_no_negative_counter(result.families) }
-  claim if is_in_doubt { result.has_no_new_count(earlier, later, ignored) }
+// What stays the same for all the series of one family.
+data Comparison { family: Str, ignored: read Set<Str>, allows_new: Bool }
 
+fn Inputs.comparison_for(self, family: Family) -> Comparison {
+  from self, family
+
+  // A gauge or an untyped series gives its later value either way, so doubt doesn't matter to it.
+  allows_new = not @is_earlier_in_doubt or family.metrics is :gauge(_) | :untyped(_)
+  Comparison { family: family.name, ignored: @ignored, allows_new }
+}
+
+pub fn between(inputs: Inputs) -> Change {
+  // proved.stet says what this means for each of the rules in NOTES.md.
+  claim result.has_done(inputs, _ => true)
+
+  Inputs { earlier, later, rejected, .. } = inputs
   var change = Change { families: [], new: Set(), restarted: Set(), left_out: [] }
   for name in rejected {
     invariant change.families.is_empty() and change.new.is_empty()
@@ -112,16 +115,7 @@ pub fn between(
 
   in_earlier = by_name(earlier)
   for at, family in later {
-    invariant if have_no_negative_counter(later) { have_no_negative_counter(change.families) }
-    invariant every made in change.families { is_change_of(made, earlier, later, ignored) }
-    invariant if is_in_doubt { change.has_no_new_count(earlier, later, ignored) }
-    invariant change.has_done(
-      earlier,
-      later,
-      rejected,
-      ignored,
-      name => has_name(later[..at], name),
-    )
+    invariant change.has_done(inputs, name => has_name(later[..at], name))
 
     name = family.name
     if rejected.has(name) { continue }
@@ -131,26 +125,20 @@ pub fn between(
       emptied(family.metrics)
     }
 
-    if change.compare(name, before, family.metrics, ignored, is_in_doubt) is some(metrics) {
+    if change.compare(inputs.comparison_for(family), before, family.metrics) is some(metrics) {
       change.families.push(Family { name, help: family.help, metrics })
     }
   }
 
   in_later = by_name(later)
   for at, family in earlier {
-    invariant if have_no_negative_counter(later) { have_no_negative_counter(change.families) }
-    invariant every made in change.families { is_change_of(made, earlier, later, ignored) }
-    invariant if is_in_doubt { change.has_no_new_count(earlier, later, ignored) }
     invariant change.has_done(
-      earlier,
-      later,
-      rejected,
-      ignored,
+      inputs,
       name => has_name(later, name) or has_name(earlier[..at], name),
     )
 
     if rejected.has(family.name) or in_later.has(family.name) { continue }
-    _ = change.compare(family.name, family.metrics, emptied(family.metrics), ignored, is_in_doubt)
+    _ = change.compare(inputs.comparison_for(family), family.metrics, emptied(family.metrics))
   }
 
   change
@@ -171,56 +159,17 @@ fn emptied(metrics: Metrics) -> Metrics {
 }
 
 // Returns none if the whole family is left out.
-fn Change.compare(
-  edit self,
-  family: Str,
-  earlier: Metrics,
-  later: Metrics,
-  ignored: Set<Str>,
-  is_in_doubt: Bool,
-) -> Metrics? {
-  claim identical(@families, old @families)
-  claim if result is some(given) { is_made_of(given, earlier, later, ignored) }
-  claim @has_marked_new(
-    old @new,
-    family,
-    labels => not (is_in_doubt and accumulates(later)) and has_labels(later, labels),
-  )
-  claim if is_in_doubt and accumulates(later) and result is some(given) {
-    are_matched(given, earlier, ignored)
-  }
+fn Change.compare(edit self, comparison: Comparison, earlier: Metrics, later: Metrics) -> Metrics? {
+  claim @has_compared(old self, comparison, earlier, later, result)
 
-  claim if result is some(given) { kind_of(given) == kind_of(later) }
-  claim if has_no_negative_counter(later) and result is some(given) {
-    has_no_negative_counter(given)
-  }
-
-  claim if result is some(given) {
-    every labels: Labels {
-      if has_labels(given, labels) { has_labels(later, labels) }
-    }
-  }
-
-  claim if has_distinct_series(later) {
-    @has_left_out(
-      old @left_out,
-      family,
-      labels => is_dropped(labels, earlier, later, result, ignored),
-    )
-  }
-
-  // A gauge or an untyped series gives its later value either way, so doubt doesn't matter to it.
   match (earlier, later) {
-    (:counter(a), :counter(b)) =>
-      :counter(@compare_series(family, a, b, ignored, is_in_doubt, of_counter))
-    (:gauge(a), :gauge(b)) => :gauge(@compare_series(family, a, b, ignored, false, of_gauge))
-    (:histogram(a), :histogram(b)) =>
-      :histogram(@compare_series(family, a, b, ignored, is_in_doubt, of_histogram))
-    (:summary(a), :summary(b)) =>
-      :summary(@compare_series(family, a, b, ignored, is_in_doubt, of_summary))
-    (:untyped(a), :untyped(b)) => :untyped(@compare_series(family, a, b, ignored, false, of_gauge))
+    (:counter(a), :counter(b)) => :counter(@compare_series(comparison, a, b, of_counter))
+    (:gauge(a), :gauge(b)) => :gauge(@compare_series(comparison, a, b, of_gauge))
+    (:histogram(a), :histogram(b)) => :histogram(@compare_series(comparison, a, b, of_histogram))
+    (:summary(a), :summary(b)) => :summary(@compare_series(comparison, a, b, of_summary))
+    (:untyped(a), :untyped(b)) => :untyped(@compare_series(comparison, a, b, of_gauge))
     else => {
-      @leave_out(family, none, :other_type)
+      @leave_out(comparison.family, none, :other_type)
       none
     }
   }
@@ -229,45 +178,28 @@ fn Change.compare(
 // Returns the series that are given, and records which are new, restarted or left out.
 fn Change.compare_series<T: Owned + Copy>(
   edit self,
-  family: Str,
+  comparison: Comparison,
   earlier: [Series<T>],
   later: [Series<T>],
-  ignored: Set<Str>,
-  is_in_doubt: Bool,
   rule: fn(read T?, T) -> Outcome<T>,
 ) -> List<Series<T>> {
-  claim identical(@families, old @families)
-  claim every one in result { comes_from(one, earlier, later, ignored, rule) }
-  claim @has_marked_new(old @new, family, labels => not is_in_doubt and is_among(labels, later))
-  claim if is_in_doubt {
-    every one in result { has_match(one.labels, earlier, ignored) }
-  }
-
+  claim @has_given(old self, comparison, earlier, later, result, rule)
   claim if are_distinct(later) {
     @has_left_out(
       old @left_out,
-      family,
-      labels => (is_lost(labels, earlier, result)
-          and not is_relabeled(labels, earlier, later, ignored))
-        or is_lost(labels, later, result),
+      comparison.family,
+      labels => is_lost(labels, later, result)
+        or (is_lost(labels, earlier, result)
+          and not is_relabeled(labels, earlier, later, comparison.ignored)),
     )
   }
 
+  Comparison { family, ignored, .. } = comparison
   var matcher = Matcher.new(earlier, later, ignored)
   var given = List<Series<T>>()
   for at, one in later {
     invariant matcher.has_reached(at, earlier, later, ignored)
-    invariant identical(@families, old @families)
-    invariant every made in given { comes_from(made, earlier, later[..at], ignored, rule) }
-    invariant @has_marked_new(
-      old @new,
-      family,
-      labels => not is_in_doubt and is_among(labels, later),
-    )
-    invariant if is_in_doubt {
-      every made in given { has_match(made.labels, earlier, ignored) }
-    }
-
+    invariant @has_given(old self, comparison, earlier, later[..at], given, rule)
     invariant if are_distinct(later) {
       @has_left_out(old @left_out, family, labels => is_lost(labels, later[..at], given))
     }
@@ -278,7 +210,7 @@ fn Change.compare_series<T: Owned + Copy>(
       :ambiguous => :left_out(:ambiguous)
     }
 
-    @record(family, one, outcome, is_in_doubt, edit given)
+    @record(comparison, one, outcome, edit given)
   }
 
   spec compared = @left_out
@@ -291,9 +223,8 @@ fn Change.compare_series<T: Owned + Copy>(
         and not is_relabeled(labels, earlier, later, ignored),
     )
 
-    if matcher.cause_for_earlier(at, one.labels) is some(cause) {
-      @leave_out(family, one.labels, cause)
-    }
+    cause = matcher.cause_for_earlier(at, one.labels) else continue
+    @leave_out(family, one.labels, cause)
   }
 
   given
@@ -302,19 +233,19 @@ fn Change.compare_series<T: Owned + Copy>(
 // Gives a series of the later report, or leaves it out.
 fn Change.record<T: Owned + Copy>(
   edit self,
-  family: Str,
+  comparison: Comparison,
   one: Series<T>,
   take outcome: Outcome<T>,
-  is_in_doubt: Bool,
   edit given: List<Series<T>>,
 ) {
+  family = comparison.family
   match take outcome {
     :continued(value) => given.push(Series { ..one, value })
-    :new if is_in_doubt => @leave_out(family, one.labels, :in_doubt)
-    :new => {
+    :new if comparison.allows_new => {
       @new.put(SeriesId { family, labels: one.labels })
       given.push(one)
     }
+    :new => @leave_out(family, one.labels, :in_doubt)
     :restarted => {
       @restarted.put(SeriesId { family, labels: one.labels })
       given.push(one)

@@ -6,27 +6,74 @@ spec fn has_name(families: [Family], name: Str) -> Bool {
   any family in families { family.name == name }
 }
 
-// Nothing is said of a series until its family is rejected or done, and then it's accounted for.
-spec fn Change.has_done(
-  self,
-  earlier: [Family],
-  later: [Family],
-  rejected: Set<Str>,
-  ignored: Set<Str>,
-  is_done: fn(Str) -> Bool,
-) -> Bool {
-  if have_no_repeats(earlier) and have_no_repeats(later) {
-    every name: Str, labels: Labels {
-      if rejected.has(name) or is_done(name) {
-        if rejected.has(name) or includes(earlier, name, labels) or includes(later, name, labels) {
-          @accounts_for(name, labels)
-            or (not rejected.has(name) and has_successor(name, labels, earlier, later, ignored))
+// The change keeps each rule as far as it has got. Nothing is said of a series until its family is
+// rejected or done, and then it's accounted for.
+spec fn Change.has_done(self, inputs: Inputs, is_done: fn(Str) -> Bool) -> Bool {
+  Inputs { earlier, later, rejected, ignored, is_earlier_in_doubt } = inputs
+  every family in @families { is_change_of(family, earlier, later, ignored) }
+    and (if have_no_negative_counter(later) { have_no_negative_counter(@families) })
+    and (if is_earlier_in_doubt { @has_no_new_count(earlier, later, ignored) })
+    and if have_no_repeats(earlier) and have_no_repeats(later) {
+      every name: Str, labels: Labels {
+        if rejected.has(name) or is_done(name) {
+          if rejected.has(name)
+              or includes(earlier, name, labels)
+              or includes(later, name, labels) {
+            @accounts_for(name, labels)
+              or (not rejected.has(name) and has_successor(name, labels, earlier, later, ignored))
+          }
+        } else {
+          not includes(@families, name, labels) and not is_omitted(@left_out, name, labels)
         }
-      } else {
-        not includes(@families, name, labels) and not is_omitted(@left_out, name, labels)
       }
     }
-  }
+}
+
+// All that has changed is what one family calls for, and these are the metrics to give for it.
+spec fn Change.has_compared(
+  self,
+  was: Change,
+  comparison: Comparison,
+  earlier: Metrics,
+  later: Metrics,
+  given: Metrics?,
+) -> Bool {
+  Comparison { family, ignored, allows_new } = comparison
+  identical(@families, was.families)
+    and @has_marked_new(was.new, family, labels => allows_new and has_labels(later, labels))
+    and (if has_distinct_series(later) {
+      @has_left_out(
+        was.left_out,
+        family,
+        labels => is_dropped(labels, earlier, later, given, ignored),
+      )
+    })
+    and if given is some(metrics) {
+      is_made_of(metrics, earlier, later, ignored)
+        and kind_of(metrics) == kind_of(later)
+        and (if has_no_negative_counter(later) { has_no_negative_counter(metrics) })
+        and (allows_new or are_matched(metrics, earlier, ignored))
+        and every labels: Labels {
+          if has_labels(metrics, labels) { has_labels(later, labels) }
+        }
+    }
+}
+
+// The series that are given come from these later ones, and so do any that are marked as new.
+spec fn Change.has_given<T: Owned + Copy>(
+  self,
+  was: Change,
+  comparison: Comparison,
+  earlier: [Series<T>],
+  later: [Series<T>],
+  given: [Series<T>],
+  rule: fn(read T?, T) -> Outcome<T>,
+) -> Bool {
+  Comparison { family, ignored, allows_new } = comparison
+  identical(@families, was.families)
+    and @has_marked_new(was.new, family, labels => allows_new and is_among(labels, later))
+    and every one in given { comes_from(one, earlier, later, ignored, rule) }
+    and (allows_new or every one in given { has_match(one.labels, earlier, ignored) })
 }
 
 // All that's left out is what was before, and the chosen series of this family.
