@@ -153,7 +153,7 @@ Proved of `parse`, for every text:
 - A name ending in `_bucket`, `_sum` or `_count` joins the family before that suffix only if that family's type allows it. Then it always does, unless another declared family could own the line too.
 - The problems name exactly the families that aren't sound, each on a line of that family. Every bad line has one, and they're in order of line.
 
-It's also proved that `Report.family` fails just when a problem names the family, with the first such problem, and otherwise finds it if it's there, and that `Labels.get` finds just the label with that name. proved.stet states the rules from a caller's side, and src/meaning.stet defines their terms.
+It's also proved that `Report.family` fails just when a problem names the family, with the first such problem, and otherwise finds it if it's there, and that `Labels.get` finds just the label with that name. proved.stet states the rules from a caller's side, and src/meaning/ defines their terms.
 
 **The proofs start from what the line parser makes of each line.** Reading a line's name or the start of a damaged one, its labels, numbers and help is only tested, and so is telling a malformed line from a good one. These are only tested too:
 - a problem's reason, its column, its message, and any other line that it mentions. A valid sample that repeats another is proved to be called a duplicate, and it's only tested that nothing else is.

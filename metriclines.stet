@@ -14,7 +14,7 @@ import ./src/histograms
 import ./src/kinds
 import ./src/labels
 import ./src/lines
-import ./src/meaning { Source, described_counter_is_not_negative }
+import ./src/meaning/parsing { Source, described_counter_is_not_negative }
 import ./src/problems { blames }
 import ./src/report_change
 import ./src/series

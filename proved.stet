@@ -11,7 +11,7 @@ import ./src/histograms { Histogram }
 import ./src/kinds { Kind }
 import ./src/labels { Label, Labels, key_of, keys_compare_other_labels }
 import ./src/lines { Sample }
-import ./src/meaning { Placed, Source, first_kind, parsed, place, placed }
+import ./src/meaning/parsing { Placed, Source, first_kind, parsed, place, placed }
 import ./src/problems { Problem, blames, has_duplicate }
 import ./src/readings { Reading }
 import ./src/report_change { has_successor, is_change_of }

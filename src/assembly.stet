@@ -6,7 +6,7 @@ import ./families { Family, Gathered, has_distinct_series, has_series, kind_of }
 import ./kinds { Kind, Role, is_bucket_name, owner_of }
 import ./labels { Labels }
 import ./lines { Sample, SyntaxError, is_comment, parse_line }
-import ./meaning {
+import ./meaning/parsing {
   Placed, Source, added, first_help, first_kind, fits, help_on, is_about, kind_on, leads_to,
   lists_duplicates, parsed, place, placed,
 }

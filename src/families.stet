@@ -2,7 +2,7 @@
 
 import ./histograms { Histogram }
 import ./kinds { Kind }
-import ./labels { Labels }
+import ./labels { Label, Labels, key_of }
 import ./readings { Reading }
 import ./series {
   Fault, Inconsistent, Parts, Summary, all_suit, is_consistent, is_histogram_of, is_summary_of,
@@ -193,8 +193,14 @@ pub spec fn is_among<T: Owned>(labels: Labels, series: [Series<T>]) -> Bool {
   any one in series { one.labels == labels }
 }
 
-pub spec fn is_lost<T: Owned>(labels: Labels, before: [Series<T>], after: [Series<T>]) -> Bool {
-  is_among(labels, before) and not is_among(labels, after)
+// The first list has a series with these labels, and the second doesn't.
+pub spec fn is_only_in<T: Owned>(labels: Labels, first: [Series<T>], second: [Series<T>]) -> Bool {
+  is_among(labels, first) and not is_among(labels, second)
+}
+
+// How many of the series have this key.
+pub spec fn count_with<T: Owned>(series: [Series<T>], key: [Label], ignored: Set<Str>) -> Int {
+  series.count(one => key_of(one.labels, ignored) == key)
 }
 
 // No family and no series is there twice. That's so of every report that comes from parsing.

@@ -2,7 +2,7 @@
 
 part proofs/matching
 
-import ./families { Series, is_lost }
+import ./families { Series, count_with, is_only_in }
 import ./labels { Label, Labels, key_of }
 import ./series_change { Cause }
 

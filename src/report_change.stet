@@ -1,13 +1,14 @@
 // Matches the families and series of two reports, and collects what happened to each.
 
-part proofs/report_change
+part meaning/changes, proofs/report_change
 
 import ./families {
-  Family, Metrics, Series, are_distinct, has_distinct_series, has_labels, has_no_negative_counter,
-  have_no_negative_counter, have_no_repeats, includes, is_among, is_lost, kind_of,
+  Family, Metrics, Series, are_distinct, count_with, has_distinct_series, has_labels,
+  has_no_negative_counter, have_no_negative_counter, have_no_repeats, includes, is_among,
+  is_only_in, kind_of,
 }
 import ./labels { Labels, key_of }
-import ./matching { Matcher, count_with }
+import ./matching { Matcher }
 import ./messages { has_no_control, printable }
 import ./series_change {
   Cause, Outcome, of_counter, of_gauge, of_histogram, of_summary, outcome_of,
@@ -36,47 +37,6 @@ Omission is Shown {
     )
   }
 }
-
-// The series is given, or the caller is told why not, and never both.
-pub spec fn Change.accounts_for(self, family: Str, labels: Labels) -> Bool {
-  includes(@families, family, labels) != is_omitted(@left_out, family, labels)
-}
-
-pub spec fn is_omitted(left_out: [Omission], family: Str, labels: Labels) -> Bool {
-  any one in left_out {
-    one.family == family and (one.labels is none or one.labels == labels)
-  }
-}
-
-// Only gauges and untyped series are marked as new, and every other series that's given has a
-// match.
-pub spec fn Change.has_no_new_count(
-  self,
-  earlier: [Family],
-  later: [Family],
-  ignored: Set<Str>,
-) -> Bool {
-  every one in @new {
-    any family in later {
-      family.name == one.family and not accumulates(family.metrics)
-    }
-  }
-    and every family in @families {
-      if accumulates(family.metrics) {
-        every labels: Labels {
-          if has_labels(family.metrics, labels) {
-            any other: Labels {
-              includes(earlier, family.name, other)
-                and key_of(other, ignored) == key_of(labels, ignored)
-            }
-          }
-        }
-      }
-    }
-}
-
-// Its numbers count from the service's start.
-spec fn accumulates(metrics: Metrics) -> Bool { kind_of(metrics) is not :gauge | :untyped }
 
 // What a change is made from.
 pub data Inputs {
@@ -188,8 +148,8 @@ fn Change.compare_series<T: Owned + Copy>(
     @has_left_out(
       old @left_out,
       comparison.family,
-      labels => is_lost(labels, later, result)
-        or (is_lost(labels, earlier, result)
+      labels => is_only_in(labels, later, result)
+        or (is_only_in(labels, earlier, result)
           and not is_relabeled(labels, earlier, later, comparison.ignored)),
     )
   }
@@ -201,7 +161,7 @@ fn Change.compare_series<T: Owned + Copy>(
     invariant matcher.has_reached(at, earlier, later, ignored)
     invariant @has_given(old self, comparison, earlier, later[..at], given, rule)
     invariant if are_distinct(later) {
-      @has_left_out(old @left_out, family, labels => is_lost(labels, later[..at], given))
+      @has_left_out(old @left_out, family, labels => is_only_in(labels, later[..at], given))
     }
 
     outcome = match matcher.match_later(at, one.labels) {
@@ -219,7 +179,7 @@ fn Change.compare_series<T: Owned + Copy>(
     invariant @has_left_out(
       compared,
       family,
-      labels => is_lost(labels, earlier[..at], later)
+      labels => is_only_in(labels, earlier[..at], later)
         and not is_relabeled(labels, earlier, later, ignored),
     )
 

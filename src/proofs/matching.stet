@@ -21,10 +21,6 @@ pub spec fn is_match<T: Owned>(
   }
 }
 
-pub spec fn count_with<T: Owned>(series: [Series<T>], key: [Label], ignored: Set<Str>) -> Int {
-  series.count(one => key_of(one.labels, ignored) == key)
-}
-
 spec fn Members.are_of<T: Owned>(
   self,
   series: [Series<T>],
@@ -73,7 +69,7 @@ pub spec fn Matcher.has_reached<T: Owned>(
   0 <= count <= later.size and match self {
     :exact(unmatched) => ignored.is_empty()
       and every labels: Labels {
-        unmatched.has(labels.items) == is_lost(labels, earlier, later[..count])
+        unmatched.has(labels.items) == is_only_in(labels, earlier, later[..count])
       }
       and every labels: Labels {
         if unmatched.get(labels.items) is some(at) {

@@ -45,16 +45,18 @@ spec fn Change.has_compared(
       @has_left_out(
         was.left_out,
         family,
-        labels => is_dropped(labels, earlier, later, given, ignored),
+        labels => needs_omission(labels, earlier, later, given, ignored),
       )
     })
     and if given is some(metrics) {
       is_made_of(metrics, earlier, later, ignored)
         and kind_of(metrics) == kind_of(later)
         and (if has_no_negative_counter(later) { has_no_negative_counter(metrics) })
-        and (allows_new or are_matched(metrics, earlier, ignored))
         and every labels: Labels {
-          if has_labels(metrics, labels) { has_labels(later, labels) }
+          if has_labels(metrics, labels) {
+            has_labels(later, labels)
+              and (allows_new or has_match(labels, ignored, other => has_labels(earlier, other)))
+          }
         }
     }
 }
@@ -73,7 +75,9 @@ spec fn Change.has_given<T: Owned + Copy>(
   identical(@families, was.families)
     and @has_marked_new(was.new, family, labels => allows_new and is_among(labels, later))
     and every one in given { comes_from(one, earlier, later, ignored, rule) }
-    and (allows_new or every one in given { has_match(one.labels, earlier, ignored) })
+    and every one in given {
+      allows_new or has_match(one.labels, ignored, other => is_among(other, earlier))
+    }
 }
 
 // All that's left out is what was before, and the chosen series of this family.
@@ -101,21 +105,10 @@ spec fn Change.has_marked_new(
   }
 }
 
-spec fn has_match<T: Owned>(labels: Labels, earlier: [Series<T>], ignored: Set<Str>) -> Bool {
-  any before in earlier { key_of(before.labels, ignored) == key_of(labels, ignored) }
-}
-
-spec fn are_matched(given: Metrics, earlier: Metrics, ignored: Set<Str>) -> Bool {
-  every labels: Labels {
-    if has_labels(given, labels) {
-      any other: Labels {
-        has_labels(earlier, other) and key_of(other, ignored) == key_of(labels, ignored)
-      }
-    }
-  }
-}
-
-spec fn is_dropped(
+// The caller has to be told why this series is missing: a report has it, it isn't given, and no
+// successor stands for it. So this is what left_out should list, while is_omitted is what it does
+// list. is_only_in just compares two lists of series, and says nothing of left_out.
+spec fn needs_omission(
   labels: Labels,
   earlier: Metrics,
   later: Metrics,
@@ -126,114 +119,4 @@ spec fn is_dropped(
   ((has_labels(earlier, labels) and not is_relabeled_in(labels, earlier, later, ignored))
       or has_labels(later, labels))
     and not has_labels(metrics, labels)
-}
-
-// The earlier series is one of a matched pair, which goes by other labels in the later report.
-pub spec fn has_successor(
-  name: Str,
-  labels: Labels,
-  earlier: [Family],
-  later: [Family],
-  ignored: Set<Str>,
-) -> Bool {
-  any before in earlier {
-    any after in later {
-      before.name == name
-        and after.name == name
-        and is_relabeled_in(labels, before.metrics, after.metrics, ignored)
-    }
-  }
-}
-
-spec fn is_relabeled_in(
-  labels: Labels,
-  earlier: Metrics,
-  later: Metrics,
-  ignored: Set<Str>,
-) -> Bool {
-  claim if result {
-    has_labels(earlier, labels) and not has_labels(later, labels)
-  }
-
-  claim if result { not ignored.is_empty() }
-
-  match (earlier, later) {
-    (:counter(a), :counter(b)) | (:gauge(a), :gauge(b)) | (:untyped(a), :untyped(b)) =>
-      is_relabeled(labels, a, b, ignored)
-    (:histogram(a), :histogram(b)) => is_relabeled(labels, a, b, ignored)
-    (:summary(a), :summary(b)) => is_relabeled(labels, a, b, ignored)
-    else => false
-  }
-}
-
-spec fn is_relabeled<T: Owned>(
-  labels: Labels,
-  earlier: [Series<T>],
-  later: [Series<T>],
-  ignored: Set<Str>,
-) -> Bool {
-  is_lost(labels, earlier, later)
-    and count_with(earlier, key_of(labels, ignored), ignored) == 1
-    and count_with(later, key_of(labels, ignored), ignored) == 1
-}
-
-// Each series comes from a later one and its match, by the rule for its type.
-pub spec fn is_made_of(
-  given: Metrics,
-  earlier: Metrics,
-  later: Metrics,
-  ignored: Set<Str>,
-) -> Bool {
-  match (given, earlier, later) {
-    (:counter(all), :counter(a), :counter(b)) => every one in all {
-      comes_from(one, a, b, ignored, of_counter)
-    }
-    (:gauge(all), :gauge(a), :gauge(b))
-      | (:untyped(all), :untyped(a), :untyped(b)) => every one in all {
-        comes_from(one, a, b, ignored, of_gauge)
-      }
-    (:histogram(all), :histogram(a), :histogram(b)) => every one in all {
-      comes_from(one, a, b, ignored, of_histogram)
-    }
-    (:summary(all), :summary(a), :summary(b)) => every one in all {
-      comes_from(one, a, b, ignored, of_summary)
-    }
-    else => false
-  }
-}
-
-// The family is made of the later one of its name, and of the earlier one if there is one.
-pub spec fn is_change_of(
-  family: Family,
-  earlier: [Family],
-  later: [Family],
-  ignored: Set<Str>,
-) -> Bool {
-  any after in later {
-    after.name == family.name
-      and (is_made_of(family.metrics, emptied(after.metrics), after.metrics, ignored)
-        or any before in earlier {
-          before.name == family.name
-            and is_made_of(family.metrics, before.metrics, after.metrics, ignored)
-        })
-  }
-}
-
-// The series has a later one's labels. It has that one's value too, or else what the rule made of
-// that and an earlier series with the same key.
-spec fn comes_from<T: Owned + Copy>(
-  made: Series<T>,
-  earlier: [Series<T>],
-  later: [Series<T>],
-  ignored: Set<Str>,
-  rule: fn(read T?, T) -> Outcome<T>,
-) -> Bool {
-  any one in later {
-    one.labels == made.labels
-      and (identical(made.value, one.value) or any before in earlier {
-        key_of(before.labels, ignored) == key_of(one.labels, ignored)
-          and rule(before.value, one.value) is :continued(value)
-          and identical(made.value, value)
-      })
-  }
 }

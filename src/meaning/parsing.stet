@@ -1,12 +1,12 @@
 // What a text's lines say, in the terms that the claims about whole texts use. None of this runs.
 
-import ./families { Family, has_distinct_series, has_no_negative_counter, has_series, kind_of }
-import ./kinds { Kind, is_bucket_name, owner_of }
-import ./labels { Labels }
-import ./lines { Line, Sample, parse_line }
-import ./problems { Problem, blames, has_duplicate }
-import ./readings { Reading, interpret, suits }
-import ./series { all_suit, are_in_line_order, is_consistent, repeats }
+import ../families { Family, has_distinct_series, has_no_negative_counter, has_series, kind_of }
+import ../kinds { Kind, is_bucket_name, owner_of }
+import ../labels { Labels }
+import ../lines { Line, Sample, parse_line }
+import ../problems { Problem, blames, has_duplicate }
+import ../readings { Reading, interpret, suits }
+import ../series { all_suit, are_in_line_order, is_consistent, repeats }
 
 type Kinds = Map<Text, Kind>
 
