@@ -14,8 +14,9 @@ import ./src/histograms
 import ./src/kinds
 import ./src/labels
 import ./src/lines
-import ./src/meaning/parsing { Source, described_counter_is_not_negative }
+import ./src/meaning/parsing { Source }
 import ./src/problems { blames }
+import ./src/proofs/texts { described_counter_is_not_negative }
 import ./src/report_change
 import ./src/series
 import ./src/series_change
@@ -54,7 +55,7 @@ const byte_order_mark: [u8] = [0xef, 0xbb, 0xbf]
 
 // Reads a whole text, whose lines can be in any order. It can be given as a Str or as bytes.
 pub fn parse(text: [u8]) -> Report {
-  spec source = Source { lines: lines_of(text), kinds: assembly.declared_kinds(lines_of(text)) }
+  spec source = source_of(text)
 
   claim terminates
   claim never panics
@@ -69,9 +70,12 @@ pub fn parse(text: [u8]) -> Report {
   Report { families: sound, problems: found }
 }
 
-internal spec fn lines_of(text: [u8]) -> [[u8]] {
+// The text's lines and the types that they declare, which only claims use. It isn't a spec
+// function, since a proof wouldn't then suppose that declared_kinds returns.
+internal fn source_of(text: [u8]) -> Source {
   body = if text.starts_with(byte_order_mark) { text[byte_order_mark.size..] } else { text }
-  body.line_list()
+  lines = body.lines()
+  Source { lines, kinds: assembly.declared_kinds(lines) }
 }
 
 // Searches for a family, and returns none if the text doesn't have it. If it was rejected, this

@@ -1,25 +1,26 @@
 // The harms that the rules in NOTES.md forbid, each proved never to come of any text.
 
-import ./metriclines { Report, change_between, estimate, lines_of, parse, totals }
-import ./src/assembly { declared_kinds }
+import ./metriclines { Report, change_between, estimate, parse, source_of, totals }
 import ./src/estimates { holds_rank, is_exact_at_edge, is_within, never_falls }
 import ./src/families {
-  Family, Metrics, Series, has_no_negative_counter, has_series, have_no_negative_counter,
-  have_no_repeats, includes,
+  Family, has_no_negative_counter, have_no_negative_counter, have_no_repeats, includes,
 }
 import ./src/histograms { Histogram }
-import ./src/kinds { Kind }
 import ./src/labels { Label, Labels, key_of, keys_compare_other_labels }
-import ./src/lines { Sample }
-import ./src/meaning/parsing { Placed, Source, first_kind, parsed, place, placed }
-import ./src/problems { Problem, blames, has_duplicate }
-import ./src/readings { Reading }
+import ./src/meaning/parsing {
+  are_alike, first_kind, holds, is_from_its_own_name, parsed, sample_at,
+}
+import ./src/problems { blames, has_duplicate }
+import ./src/proofs/texts {
+  bucket_name_leads_to_its_histogram, described_family_is_from_its_own_name,
+  repeated_line_is_reported, sample_reaches_its_series, series_holds_its_readings,
+}
 import ./src/report_change { has_successor, is_change_of }
 
 // Rule 2. Of two valid samples for the same part of a series, the later is reported, and neither
 // is given to the caller.
 pub proof fn no_duplicate_is_picked(text: [u8], earlier: Size, later: Size) {
-  spec source = Source { lines: lines_of(text), kinds: declared_kinds(lines_of(text)) }
+  spec source = source_of(text)
   spec report = parse(text)
 
   claim if earlier < later
@@ -40,7 +41,7 @@ pub proof fn no_duplicate_is_picked(text: [u8], earlier: Size, later: Size) {
 
 // Rules 1 and 2. Two lines with the same name and labels never both pass, whatever their values.
 pub proof fn no_repeated_line_passes(text: [u8], earlier: Size, later: Size) {
-  spec source = Source { lines: lines_of(text), kinds: declared_kinds(lines_of(text)) }
+  spec source = source_of(text)
 
   claim if earlier < later
       and source.lines.get(earlier) is some(first)
@@ -55,7 +56,7 @@ pub proof fn no_repeated_line_passes(text: [u8], earlier: Size, later: Size) {
 // Rule 4. The first valid TYPE line decides a family's type, and a counter, a gauge or an untyped
 // family never gets a number from a line with any other name.
 pub proof fn no_suffix_joins_a_plain_family(text: [u8]) {
-  spec source = Source { lines: lines_of(text), kinds: declared_kinds(lines_of(text)) }
+  spec source = source_of(text)
 
   claim every name: Str { source.kinds.get(name) == first_kind(source.lines, name) }
   claim every family in parse(text).families { is_from_its_own_name(family, source) } by {
@@ -67,7 +68,7 @@ pub proof fn no_suffix_joins_a_plain_family(text: [u8]) {
 // any line that can't be read, has a problem on its own line. By parse_line's claim, that covers
 // every line that isn't blank or a comment.
 pub proof fn no_sample_goes_missing(text: [u8], index: Size) {
-  spec source = Source { lines: lines_of(text), kinds: declared_kinds(lines_of(text)) }
+  spec source = source_of(text)
   spec report = parse(text)
 
   claim if sample_at(source, index) is some(one) {
@@ -92,7 +93,7 @@ pub proof fn no_sample_goes_missing(text: [u8], index: Size) {
 
 // Rule 6. A family whose own lines are sound can be looked up, whatever else is in the text.
 pub proof fn no_sound_family_is_lost(text: [u8], name: Str) {
-  spec source = Source { lines: lines_of(text), kinds: declared_kinds(lines_of(text)) }
+  spec source = source_of(text)
 
   claim if source.mentions(name) and source.is_sound(name) {
     parse(text).family(name) is some(family) and source.describes(family)
@@ -212,7 +213,7 @@ pub proof fn doubt_makes_no_count_new(earlier: Report, later: Report, ignored: [
 
 // Rule 12.
 pub proof fn no_damaged_bucket_passes(text: [u8], index: Size, name: Str) {
-  spec source = Source { lines: lines_of(text), kinds: declared_kinds(lines_of(text)) }
+  spec source = source_of(text)
   spec report = parse(text)
 
   claim if source.kinds.get(name) == :histogram
@@ -222,143 +223,6 @@ pub proof fn no_damaged_bucket_passes(text: [u8], index: Size, name: Str) {
     any problem in report.problems { problem.line == index + 1 and problem.family == name }
       and every family in report.families { family.name != name }
   }
-}
 
-spec fn sample_at(source: Source, index: Int) -> Placed? {
-  placed(try source.lines.get(index), index + 1, source.kinds)
-}
-
-spec fn are_alike(first: [u8], second: [u8]) -> Bool {
-  parsed(first) is :sample(a)
-    and parsed(second) is :sample(b)
-    and a.name == b.name
-    and is_permutation(a.labels.items, b.labels.items)
-}
-
-spec fn is_from_its_own_name(family: Family, source: Source) -> Bool {
-  if family.metrics is :counter(all) | :gauge(all) | :untyped(all) {
-    every one in all {
-      source.lines.get(one.line - 1) is some(text) and says(text, family.name, one.value)
-    }
-  }
-}
-
-spec fn says(text: [u8], name: Str, value: F64) -> Bool {
-  parsed(text) is :sample(sample) and sample.name == name and identical(sample.value, value)
-}
-
-// A caller can find the reading's number in these metrics, under its labels and its timestamp.
-spec fn holds(metrics: Metrics, labels: Labels, reading: Reading) -> Bool {
-  Reading { role, level, value, .. } = reading
-  match metrics {
-    :counter(all) | :gauge(all) | :untyped(all) => any one in all {
-      is_for(one, labels, reading) and identical(one.value, value)
-    }
-    :histogram(all) => any one in all {
-      is_for(one, labels, reading) and match role {
-        :sum => identical(one.value.sum, value)
-        :count => identical(one.value.count, value)
-        else => any bucket in one.value.buckets {
-          bucket.bound == level and identical(bucket.count, value)
-        }
-      }
-    }
-    :summary(all) => any one in all {
-      is_for(one, labels, reading) and match role {
-        :sum => identical(one.value.sum, value)
-        :count => identical(one.value.count, value)
-        else => any quantile in one.value.quantiles {
-          quantile.rank == level and identical(quantile.value, value)
-        }
-      }
-    }
-  }
-}
-
-spec fn is_for<T: Owned>(series: Series<T>, labels: Labels, reading: Reading) -> Bool {
-  series.labels == labels and series.timestamp_ms == reading.timestamp_ms
-}
-
-proof fn sample_reaches_its_series(source: Source, index: Int, count: Int) {
-  claim if index < count <= source.lines.size and sample_at(source, index) is some(one) {
-    any reading in source.readings(one.family, one.labels, count) {
-      identical(reading, one.reading)
-    }
-  }
-
-  if count > 0 { sample_reaches_its_series(source, index, count - 1) }
-}
-
-proof fn series_holds_its_readings(metrics: Metrics, labels: Labels, readings: [Reading]) {
-  claim if has_series(metrics, labels, readings) {
-    every reading in readings { holds(metrics, labels, reading) }
-  }
-}
-
-proof fn values_have_their_family_name(source: Source, family: Str, labels: Labels, count: Int) {
-  claim every reading in source.readings(family, labels, count) {
-    if reading.role == :value {
-      source.lines.get(reading.line - 1) is some(text) and says(text, family, reading.value)
-    }
-  }
-
-  if source.lines.get(count - 1) is some(text) {
-    values_have_their_family_name(source, family, labels, count - 1)
-  }
-}
-
-proof fn described_family_is_from_its_own_name(family: Family, source: Source) {
-  claim if source.describes(family) { is_from_its_own_name(family, source) }
-
-  if source.describes(family) and family.metrics is :counter(all) | :gauge(all) | :untyped(all) {
-    prove every one in all {
-      source.lines.get(one.line - 1) is some(text) and says(text, family.name, one.value)
-    } by {
-      values_have_their_family_name(source, family.name, one.labels, source.lines.size)
-    }
-  }
-}
-
-proof fn same_labels_lead_to_one_series(
-  a: Sample,
-  b: Sample,
-  a_line: Int,
-  b_line: Int,
-  kinds: Map<Text, Kind>,
-) {
-  claim if a.name == b.name and is_permutation(a.labels.items, b.labels.items) {
-    if place(a, a_line, kinds) is some(x) and place(b, b_line, kinds) is some(y) {
-      x.family == y.family
-        and x.labels == y.labels
-        and x.reading.role == y.reading.role
-        and x.reading.level == y.reading.level
-    }
-  }
-
-  if is_permutation(a.labels.items, b.labels.items) {
-    permutation_sorted(a.labels.items, b.labels.items, (x, y) => x.name < y.name)
-  }
-}
-
-proof fn repeated_line_is_reported(
-  source: Source,
-  problems: [Problem],
-  earlier: Size,
-  later: Size,
-) {
-  claim if source.has_problems(problems)
-      and earlier < later
-      and source.lines.get(earlier) is some(first)
-      and source.lines.get(later) is some(second)
-      and are_alike(first, second) {
-    any problem in problems { problem.line == earlier + 1 or problem.line == later + 1 }
-  }
-
-  sample_reaches_its_series(source, earlier, source.lines.size)
-  sample_reaches_its_series(source, later, source.lines.size)
-  if earlier < later < source.lines.size
-      and parsed(source.lines[earlier]) is :sample(a)
-      and parsed(source.lines[later]) is :sample(b) {
-    same_labels_lead_to_one_series(a, b, earlier + 1, later + 1, source.kinds)
-  }
+  bucket_name_leads_to_its_histogram(source, index, name)
 }

@@ -1,6 +1,6 @@
-// What a text's lines say, in the terms that the claims about whole texts use. None of this runs.
+// What a text's lines say, in the terms that proved.stet and parse's claims use. None of this runs.
 
-import ../families { Family, has_distinct_series, has_no_negative_counter, has_series, kind_of }
+import ../families { Family, Metrics, Series, has_distinct_series, has_series, kind_of }
 import ../kinds { Kind, is_bucket_name, owner_of }
 import ../labels { Labels }
 import ../lines { Line, Sample, parse_line }
@@ -113,7 +113,7 @@ pub spec fn fits(problem: Problem, text: [u8], kinds: Kinds) -> Bool {
 }
 
 // A text's lines, and the kinds that they declare. The line at index 0 is line 1.
-pub spec data Source { lines: List<[u8]>, kinds: Kinds }
+pub data Source { lines: List<[u8]>, kinds: Kinds }
 
 pub spec fn Source.kind_of(self, family: Str) -> Kind { @kinds.get(family) else :untyped }
 
@@ -223,10 +223,60 @@ pub spec fn lists_duplicates(problems: [Problem], family: Str, readings: [Readin
   }
 }
 
-pub proof fn described_counter_is_not_negative(family: Family, source: Source) {
-  claim if source.describes(family) { has_no_negative_counter(family.metrics) }
+// The line at this index, if it's a valid sample.
+pub spec fn sample_at(source: Source, index: Int) -> Placed? {
+  placed(try source.lines.get(index), index + 1, source.kinds)
+}
 
-  if source.describes(family) and family.metrics is :counter(all) {
-    prove every one in all { not (one.value < 0.0) }
+// Both lines are samples with the same name, and the same labels in any order.
+pub spec fn are_alike(first: [u8], second: [u8]) -> Bool {
+  parsed(first) is :sample(a)
+    and parsed(second) is :sample(b)
+    and a.name == b.name
+    and is_permutation(a.labels.items, b.labels.items)
+}
+
+// Each number of a counter, a gauge or an untyped family is from a line with just its name.
+pub spec fn is_from_its_own_name(family: Family, source: Source) -> Bool {
+  if family.metrics is :counter(all) | :gauge(all) | :untyped(all) {
+    every one in all {
+      source.lines.get(one.line - 1) is some(text) and says(text, family.name, one.value)
+    }
   }
+}
+
+pub spec fn says(text: [u8], name: Str, value: F64) -> Bool {
+  parsed(text) is :sample(sample) and sample.name == name and identical(sample.value, value)
+}
+
+// A caller can find the reading's number in these metrics, under its labels and its timestamp.
+pub spec fn holds(metrics: Metrics, labels: Labels, reading: Reading) -> Bool {
+  Reading { role, level, value, .. } = reading
+  match metrics {
+    :counter(all) | :gauge(all) | :untyped(all) => any one in all {
+      is_for(one, labels, reading) and identical(one.value, value)
+    }
+    :histogram(all) => any one in all {
+      is_for(one, labels, reading) and match role {
+        :sum => identical(one.value.sum, value)
+        :count => identical(one.value.count, value)
+        else => any bucket in one.value.buckets {
+          bucket.bound == level and identical(bucket.count, value)
+        }
+      }
+    }
+    :summary(all) => any one in all {
+      is_for(one, labels, reading) and match role {
+        :sum => identical(one.value.sum, value)
+        :count => identical(one.value.count, value)
+        else => any quantile in one.value.quantiles {
+          quantile.rank == level and identical(quantile.value, value)
+        }
+      }
+    }
+  }
+}
+
+spec fn is_for<T: Owned>(series: Series<T>, labels: Labels, reading: Reading) -> Bool {
+  series.labels == labels and series.timestamp_ms == reading.timestamp_ms
 }
