@@ -73,6 +73,9 @@ pub fn parse(text: [u8]) -> Report {
 // The text's lines and the types that they declare, which only claims use. It isn't a spec
 // function, since a proof wouldn't then suppose that declared_kinds returns.
 internal fn source_of(text: [u8]) -> Source {
+  claim terminates
+  claim never panics
+
   body = if text.starts_with(byte_order_mark) { text[byte_order_mark.size..] } else { text }
   lines = body.lines()
   Source { lines, kinds: assembly.declared_kinds(lines) }

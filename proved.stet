@@ -1,6 +1,10 @@
-// The harms that the rules in NOTES.md forbid, each proved never to come of any text.
+// The package's promises, in the order of the rules in NOTES.md. Each `claim` is a promise, and any
+// steps below it only help the prover. src/meaning/ defines the terms for texts and for changes,
+// and src/proofs/ has the lemmas.
 
-import ./metriclines { Report, change_between, estimate, parse, source_of, totals }
+import ./metriclines {
+  BadTotal, Omission, Report, change_between, estimate, parse, source_of, totals,
+}
 import ./src/estimates { holds_rank, is_exact_at_edge, is_within, never_falls }
 import ./src/families {
   Family, has_no_negative_counter, have_no_negative_counter, have_no_repeats, includes,
@@ -10,12 +14,27 @@ import ./src/labels { Label, Labels, key_of, keys_compare_other_labels }
 import ./src/meaning/parsing {
   are_alike, first_kind, holds, is_from_its_own_name, parsed, sample_at,
 }
+import ./src/messages { has_no_control }
 import ./src/problems { blames, has_duplicate }
 import ./src/proofs/texts {
   bucket_name_leads_to_its_histogram, described_family_is_from_its_own_name,
   repeated_line_is_reported, sample_reaches_its_series, series_holds_its_readings,
 }
 import ./src/report_change { has_successor, is_change_of }
+
+// Rules 1 and 2. Two lines with the same name and labels never both pass, whatever their values.
+pub proof fn no_repeated_line_passes(text: [u8], earlier: Size, later: Size) {
+  spec source = source_of(text)
+
+  claim if earlier < later
+      and source.lines.get(earlier) is some(first)
+      and source.lines.get(later) is some(second)
+      and are_alike(first, second) {
+    any problem in parse(text).problems { problem.line == earlier + 1 or problem.line == later + 1 }
+  }
+
+  repeated_line_is_reported(source, parse(text).problems, earlier, later)
+}
 
 // Rule 2. Of two valid samples for the same part of a series, the later is reported, and neither
 // is given to the caller.
@@ -39,18 +58,33 @@ pub proof fn no_duplicate_is_picked(text: [u8], earlier: Size, later: Size) {
   sample_reaches_its_series(source, later, source.lines.size)
 }
 
-// Rules 1 and 2. Two lines with the same name and labels never both pass, whatever their values.
-pub proof fn no_repeated_line_passes(text: [u8], earlier: Size, later: Size) {
-  spec source = source_of(text)
+// Rule 3, for counters.
+pub proof fn no_counter_is_negative(
+  first: [u8],
+  second: [u8],
+  ignored: [Str],
+  family: Family,
+  kept: [Str],
+) {
+  claim have_no_negative_counter(parse(second).families)
+  claim have_no_negative_counter(change_between(parse(first), parse(second), ignored).families)
+  claim if has_no_negative_counter(family.metrics) and totals(family, kept) returns total {
+    has_no_negative_counter(total.metrics)
+  }
+}
 
-  claim if earlier < later
-      and source.lines.get(earlier) is some(first)
-      and source.lines.get(later) is some(second)
-      and are_alike(first, second) {
-    any problem in parse(text).problems { problem.line == earlier + 1 or problem.line == later + 1 }
+// Rule 3, for histograms. It holds of every Histogram, so it doesn't matter which call gave it.
+pub proof fn no_histogram_is_inconsistent(histogram: Histogram) {
+  spec buckets = histogram.buckets
+
+  claim every bucket in buckets { 0.0 <= bucket.count < F64.infinity() }
+  claim every i in 1..buckets.size {
+    buckets[i - 1].bound < buckets[i].bound and buckets[i - 1].count <= buckets[i].count
   }
 
-  repeated_line_is_reported(source, parse(text).problems, earlier, later)
+  claim buckets.last() is some(last)
+    and last.bound == F64.infinity()
+    and last.count == histogram.count
 }
 
 // Rule 4. The first valid TYPE line decides a family's type, and a counter, a gauge or an untyped
@@ -100,25 +134,12 @@ pub proof fn no_sound_family_is_lost(text: [u8], name: Str) {
   }
 }
 
-// Rule 8. That goes for any series of a family that was rejected, too.
-pub proof fn no_series_is_lost_or_doubled(first: [u8], second: [u8], name: Str, labels: Labels) {
-  spec earlier = parse(first)
-  spec later = parse(second)
+// Rule 7 has to be claimed on the functions themselves. In metriclines.stet, parse, change_between,
+// totals and estimate each claim that they terminate and never panic.
 
-  claim if includes(earlier.families, name, labels)
-      or includes(later.families, name, labels)
-      or blames(earlier.problems, name)
-      or blames(later.problems, name) {
-    change_between(earlier, later).accounts_for(name, labels)
-  }
-
-  prove have_no_repeats(earlier.families)
-  prove have_no_repeats(later.families)
-}
-
-// Rule 8, when labels are ignored. The only series that's not accounted for under its own labels is
-// the earlier one of a pair, whose later one is.
-pub proof fn ignoring_loses_no_series(
+// Rule 8. That goes for any series of a family that was rejected, too. The only series that's not
+// accounted for under its own labels is the earlier one of a pair that differs in ignored labels.
+pub proof fn no_series_is_lost_or_doubled(
   first: [u8],
   second: [u8],
   ignored: [Str],
@@ -137,15 +158,37 @@ pub proof fn ignoring_loses_no_series(
 
   claim if includes(earlier.families, name, labels) {
     change.accounts_for(name, labels)
-      or has_successor(name, labels, earlier.families, later.families, Set.of(ignored))
+      or (not ignored.is_empty()
+        and has_successor(name, labels, earlier.families, later.families, Set.of(ignored)))
   }
+
+  // So there's no exception for a caller who leaves the names out.
+  claim identical(change_between(earlier, later), change_between(earlier, later, []))
 
   prove have_no_repeats(earlier.families)
   prove have_no_repeats(later.families)
 }
 
-// Rule 10. A series is only compared with one of its own family that has its key, and keys
-// are equal just if all the labels that weren't named are.
+// Rule 9. If the rank is just at a bucket's edge, the estimate is exactly its bound, too.
+pub proof fn no_estimate_strays(histogram: Histogram, rank: F64, higher: F64) {
+  require 0.0 <= rank <= higher <= 1.0
+
+  claim if estimate(histogram, rank) is some(found) {
+    any at in 0..histogram.buckets.size {
+      holds_rank(histogram, at, rank)
+        and is_within(found, histogram.buckets, at)
+        and is_exact_at_edge(found, histogram, at, rank)
+    }
+      and estimate(histogram, higher) is some(next)
+      and found.value <= next.value
+  }
+
+  never_falls(histogram, rank, higher)
+}
+
+// Rule 10. A series is only compared with one of its own family that has its key, and keys are
+// equal just if all the labels that weren't ignored are. It's only tested that series with equal
+// labels are always matched, and never ambiguous, when no label is ignored.
 pub proof fn no_other_series_is_matched(
   earlier: Report,
   later: Report,
@@ -168,38 +211,6 @@ pub proof fn no_other_series_is_matched(
   keys_compare_other_labels(a, b, names)
 }
 
-// Rule 3, for counters. Histogram's own claims cover every histogram, however it was made.
-pub proof fn no_counter_is_negative(
-  first: [u8],
-  second: [u8],
-  ignored: [Str],
-  family: Family,
-  kept: [Str],
-) {
-  claim have_no_negative_counter(parse(second).families)
-  claim have_no_negative_counter(change_between(parse(first), parse(second), ignored).families)
-  claim if has_no_negative_counter(family.metrics) and totals(family, kept) returns total {
-    has_no_negative_counter(total.metrics)
-  }
-}
-
-// Rule 9.
-pub proof fn no_estimate_strays(histogram: Histogram, rank: F64, higher: F64) {
-  require 0.0 <= rank <= higher <= 1.0
-
-  claim if estimate(histogram, rank) is some(found) {
-    any at in 0..histogram.buckets.size {
-      holds_rank(histogram, at, rank)
-        and is_within(found, histogram.buckets, at)
-        and is_exact_at_edge(found, histogram, at, rank)
-    }
-      and estimate(histogram, higher) is some(next)
-      and found.value <= next.value
-  }
-
-  never_falls(histogram, rank, higher)
-}
-
 // Rule 11. No lifetime count is marked as new, and none is given unmarked either.
 pub proof fn doubt_makes_no_count_new(earlier: Report, later: Report, ignored: [Str]) {
   spec change = change_between(earlier, later, ignored)
@@ -211,7 +222,7 @@ pub proof fn doubt_makes_no_count_new(earlier: Report, later: Report, ignored: [
   }
 }
 
-// Rule 12.
+// Rule 12. The line is reported as the histogram's, and the histogram isn't given.
 pub proof fn no_damaged_bucket_passes(text: [u8], index: Size, name: Str) {
   spec source = source_of(text)
   spec report = parse(text)
@@ -225,4 +236,9 @@ pub proof fn no_damaged_bucket_passes(text: [u8], index: Size, name: Str) {
   }
 
   bucket_name_leads_to_its_histogram(source, index, name)
+}
+
+// Rule 13. It's only tested of a problem's message, which takes nothing but names from the text.
+pub proof fn no_message_has_a_control_character(omission: Omission, failure: BadTotal) {
+  claim has_no_control(omission.text()) and has_no_control(failure.text())
 }
