@@ -1,5 +1,7 @@
+// The change between two reports.
+
 import metriclines { Change, Omission, Report, SeriesId, change_between, estimate, parse, totals }
-import ./scrapes { histogram_lines, listed, named, omitted, sound_report, told }
+import ./helpers/reports { histogram_lines, listed, named, omitted, sound_report, told }
 
 test "counters and a gauge" {
   earlier = sound_report([
@@ -128,15 +130,6 @@ test "series that are left out" {
     `n{k="2"}: this counter is NaN or infinite in one of the reports`,
     `n{k="4"}: this counter is NaN or infinite in one of the reports`,
     `h{}: this histogram's bounds differ between the reports`,
-  ]
-}
-
-test "the other causes print too" {
-  change = change_between(parse("a x\nb 1\n# TYPE c counter\nc NaN"), parse("# TYPE b gauge"))
-  expect change.left_out.map(one => "{one}") == [
-    "a: one of the reports rejected this family",
-    "b: this family's type differs between the reports",
-    "c\{}: the later report doesn't have this series",
   ]
 }
 

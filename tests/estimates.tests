@@ -1,6 +1,8 @@
+// Estimates from a histogram's buckets.
+
 import metriclines { BadRank, Estimate, Histogram, estimate }
 import random
-import ./scrapes { histogram_of }
+import ./helpers/reports { histogram_of }
 
 fn about(value: F64) -> Estimate { Estimate { value, is_lower_limit: false } }
 

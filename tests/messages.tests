@@ -1,10 +1,25 @@
-// What a service can put in the messages that a caller prints.
+// The messages that a caller prints, and what a service can put in them.
 
 import metriclines { BadTotal, Label, Labels, Omission, change_between, parse, totals }
-import ./scrapes { histogram_lines, sound_report }
+import ./helpers/reports { histogram_lines, sound_report }
 
 const written = "p='\u{1b}[2J\r\u{0}\u{9b}é\\n\\\\'"
 const shown = `{p="\x1b[2J\x0d\x00\x9bé\n\\"}`
+
+test "the other causes print too" {
+  change = change_between(parse("a x\nb 1\n# TYPE c counter\nc NaN"), parse("# TYPE b gauge"))
+  expect change.left_out.map(one => "{one}") == [
+    "a: one of the reports rejected this family",
+    "b: this family's type differs between the reports",
+    "c\{}: the later report doesn't have this series",
+  ]
+}
+
+test "an ambiguous series prints why it's left out" {
+  change = change_between(parse("n 1"), parse("n 2\nn\{replica='a'} 3"), ["replica"])
+  expect "{change.left_out[0]}"
+    == "n\{}: ignoring labels leaves more than one way to match this series"
+}
 
 test "an omission shows a label's control characters as escapes, and the label keeps them" {
   earlier = sound_report(["# TYPE n counter", "n\{{written}} 1"])

@@ -1,5 +1,7 @@
+// The totals of a family's series.
+
 import metriclines { BadTotal, Family, Label, Labels, Series, totals }
-import ./scrapes { histogram_lines, listed, sound_report }
+import ./helpers/reports { histogram_lines, listed, sound_report }
 
 fn family_of(lines: [Str]) -> Family { sound_report(lines).families[0] }
 

@@ -1,7 +1,7 @@
 // Changes that ignore some labels.
 
 import metriclines { Report, change_between, estimate, parse }
-import ./scrapes { histogram_lines, named, sound_report, told }
+import ./helpers/reports { histogram_lines, named, sound_report, told }
 
 fn counters(lines: [Str]) -> Report {
   sound_report(["# TYPE req counter\n# TYPE n counter", lines.join("\n")])
@@ -122,10 +122,4 @@ test "series with nothing to match aren't ambiguous" {
 
   change = change_between(replicas("", 5), replicas("a b", 9), ["replica"])
   expect named(change.new) == [`n{replica="a"}`, `n{replica="b"}`] and change.left_out == []
-}
-
-test "an ambiguous series prints why it's left out" {
-  change = change_between(parse("n 1"), parse("n 2\nn\{replica='a'} 3"), ["replica"])
-  expect "{change.left_out[0]}"
-    == "n\{}: ignoring labels leaves more than one way to match this series"
 }

@@ -1,7 +1,7 @@
 // Changes from an earlier report that may have lost series.
 
 import metriclines { change_between, parse, totals }
-import ./scrapes { histogram_lines, listed, sound_report, told }
+import ./helpers/reports { histogram_lines, listed, sound_report, told }
 
 test "after a failed fetch, only gauges and untyped series are new" {
   later = sound_report([

@@ -3,7 +3,7 @@
 
 import metriclines { Family, Mistake, Problem, Reason, Report, Series, SyntaxError }
 import random
-import ./texts { Line, Row, Tag, draw_lines, print_lines }
+import ../helpers/random_texts { Line, Row, Tag, draw_lines, print_lines }
 
 // A sample that's valid in itself. Its tags leave out the one that gives its level.
 data Entry {

@@ -3,7 +3,7 @@
 
 import metriclines { Family, Report, change_between, totals }
 import random
-import ./scrapes { histogram_lines, listed }
+import ../helpers/reports { histogram_lines, listed }
 
 // The counts are a plain series' value, a summary's count, or a histogram's buckets.
 data Row {
