@@ -1,3 +1,5 @@
+import ./tests/helpers/reports { names_in, problems_in }
+
 const scattered = """
   latency_sum\{path="/a"} 7.5 1000
   # HELP requests_total Requests\\nserved.
@@ -18,10 +20,6 @@ const scattered = """
   pause_sum 0.25
   requests_total_count 1
   """
-
-fn problems_in(text: [u8]) -> List<Text> { parse(text).problems.map(problem => "{problem}") }
-
-fn names_in(text: [u8]) -> List<Text> { parse(text).families.map(family => family.name) }
 
 test "scattered lines are reassembled into typed families" {
   report = parse(scattered)
@@ -119,15 +117,6 @@ test "a sample that two families could own rejects both" {
   ]
 }
 
-test "a line with no name, or with broken UTF-8, costs no other family" {
-  text = concat(["a 1\na.b 2\nc\{d='", [0xc3], "'} 3\ne 4"])
-  expect names_in(text) == ["a", "e"]
-  expect problems_in(text) == [
-    "line 2, column 1: expected a metric name",
-    "line 3, column 5: c: this text isn't valid UTF-8",
-  ]
-}
-
 test "looking a family up tells a rejected one from an absent one" {
   report = parse("a 1\nb 1\nb 2")
   expect report.family("a")?.name == "a" and report.family("c") is none
@@ -206,13 +195,6 @@ test "a sample that its family's type doesn't allow is reported with the reason"
   )
 
   expect problems_in("# TYPE a {kind}\n{sample}") == ["line 2: a: {message}"]
-}
-
-test "a HELP line whose name has labels is reported, and isn't its family's help" {
-  text = "# HELP a\{x='1'} One.\na\{x='1'} 1\na\{x='2'} 2\n"
-  expect parse(text).family("a") is some(family) and family.help is none
-  expect problems_in(text) == ["line 1, column 8: expected a metric name"]
-  expect names_in(text + "# HELP a\{x='2'} Two.") == ["a"]
 }
 
 test "help for a suffix starts a family of its own, and the samples still join the summary" {

@@ -1,3 +1,5 @@
+import /tests/helpers/bytes { digits, letters }
+
 fn sample_in(line: Str) -> Sample {
   :sample(sample) = parse_line(line) else panic("not a sample: {line}")
   sample
@@ -94,10 +96,6 @@ test "a malformed line keeps its name, if that could be read" {
   expect parse_line("# TYPE a.b gauge") is :malformed(:bad_declaration_name, _)
 }
 
-// The alphabets are spelled out, so that they share nothing with the parser's sets.
-const label_starts = "abcdefghijklmnopqrstuvwxyzABCDEFGHIJKLMNOPQRSTUVWXYZ_"
-const digits = "0123456789"
-
 fn name_in(line: [u8]) -> Text? {
   :sample(sample) = parse_line(line) else return none
   sample.name
@@ -112,8 +110,8 @@ test "a name can have just the bytes that NOTES.md allows, and is kept as it was
   for code in 0..256 {
     byte = u8(code)
     for (name, alphabet) in [
-      (concat([[byte], "x"]), label_starts.bytes + []),
-      (concat(["x", [byte], "x"]), label_starts.bytes + digits.bytes),
+      (concat([[byte], "x"]), letters.bytes + []),
+      (concat(["x", [byte], "x"]), letters.bytes + digits.bytes),
     ] {
       is_metric_name = name_in(concat([name, " 1"])) is some(found) and found.bytes == name
       expect (name, is_metric_name) == (name, alphabet.has(byte) or byte == ':')

@@ -1,7 +1,7 @@
 // The change between two reports.
 
 import metriclines { Change, Omission, Report, SeriesId, change_between, estimate, parse, totals }
-import ./helpers/reports { histogram_lines, listed, named, omitted, sound_report, told }
+import ./helpers/reports { counters, histogram_lines, listed, named, omitted, sound_report, told }
 
 test "counters and a gauge" {
   earlier = sound_report([
@@ -87,15 +87,10 @@ test "a summary" {
   expect listed(totals(rpc, [])) == ["\{} sum 120, count 11"]
 }
 
-fn counter(name: Str, value: Int) -> Text { "# TYPE {name} counter\n{name} {value}\n" }
-
 test "families that are left out" {
-  earlier = counter("a", 5)
-    + "a 5\n# TYPE b gauge\nb 1\n"
-    + counter("c", 1)
-    + counter("d", 1)
-    + counter("e", 1)
-  later = counter("a", 9) + counter("b", 2) + counter("c", -1) + counter("d", 4)
+  declared = ["a", "c", "d"].map(name => "# TYPE {name} counter\n").join("")
+  earlier = declared + "# TYPE b gauge\n# TYPE e counter\na 5\na 5\nb 1\nc 1\nd 1\ne 1"
+  later = declared + "# TYPE b counter\na 9\nb 2\nc -1\nd 4"
   change = change_between(parse(earlier), parse(later))
   expect change.families is [only] and only.name == "d" and listed(only) == ["\{} 3"]
   expect omitted(change) == ["a rejected", "c rejected", "b other_type", "e\{} gone"]
@@ -147,19 +142,19 @@ fn totaled(report: Report) -> Report {
 
 // README.md gives these numbers.
 test "totals hide a restart, so the change has to come first" {
-  earlier = sound_report(["# TYPE n counter", `n{p="a"} 1000000`, `n{p="b"} 50`])
-  later = sound_report(["# TYPE n counter", `n{p="a"} 1000030`, `n{p="b"} 2`])
+  earlier = counters([`n{p="a"} 1000000`, `n{p="b"} 50`])
+  later = counters([`n{p="a"} 1000030`, `n{p="b"} 2`])
   expect listed(totals(change_between(earlier, later).families[0], [])) == [`{} 32`]
   expect told(change_between(totaled(earlier), totaled(later))) == [`n{} 1000032`, `n{} restarted`]
 }
 
 test "a restart that has passed the earlier number isn't seen" {
-  expect told(change_between(parse(counter("n", 5)), parse(counter("n", 8)))) == [`n{} 3`]
+  expect told(change_between(counters(["n 5"]), counters(["n 8"]))) == [`n{} 3`]
 }
 
 test "a series that loses an empty label is new, and the earlier one is gone" {
-  earlier = sound_report(["# TYPE n counter", `n{p=""} 1000000`])
-  later = sound_report(["# TYPE n counter", "n 1000030"])
+  earlier = counters([`n{p=""} 1000000`])
+  later = counters(["n 1000030"])
   expect told(change_between(earlier, later)) == [`n{} 1000030`, `n{} new`, `n{p=""} gone`]
 }
 

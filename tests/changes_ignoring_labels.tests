@@ -1,11 +1,7 @@
 // Changes that ignore some labels.
 
-import metriclines { Report, change_between, estimate, parse }
-import ./helpers/reports { histogram_lines, named, sound_report, told }
-
-fn counters(lines: [Str]) -> Report {
-  sound_report(["# TYPE req counter\n# TYPE n counter", lines.join("\n")])
-}
+import metriclines { Report, change_between, estimate }
+import ./helpers/reports { counters, histogram_lines, named, sound_report, told }
 
 test "the label changes" {
   earlier = counters([`req{path="/a",replica="a"} 1000000`])
@@ -99,7 +95,7 @@ test "le and quantile can be ignored where they're ordinary labels" {
 // Each of the replicas has a series, beside one that can always be matched.
 fn replicas(names: Str, value: Int) -> Report {
   lines = names.words().map(name => "n\{replica='{name}'} {value}")
-  counters([lines.join("\n"), "n\{k='1'} {value}"])
+  counters(lines + ["n\{k='1'} {value}"])
 }
 
 test "if there's more than one way to match, each series is listed once, and none is picked" {

@@ -1,7 +1,7 @@
 // Changes from an earlier report that may have lost series.
 
 import metriclines { change_between, parse, totals }
-import ./helpers/reports { histogram_lines, listed, sound_report, told }
+import ./helpers/reports { counters, histogram_lines, listed, sound_report, told }
 
 test "after a failed fetch, only gauges and untyped series are new" {
   later = sound_report([
@@ -24,7 +24,7 @@ test "after a failed fetch, only gauges and untyped series are new" {
 
 test "a damaged line doesn't make its series new, and the others are still compared" {
   earlier = parse(["# TYPE n counter", `n{p="a"} 1000000`, `n,{p="b"} 1000000`].join("\n"))
-  later = sound_report(["# TYPE n counter", `n{p="a"} 1000030`, `n{p="b"} 1000030`])
+  later = counters([`n{p="a"} 1000030`, `n{p="b"} 1000030`])
   change = change_between(earlier, later, ["other"][..each(0, 1)])
   expect told(change) == [`n{p="a"} 30`, `n{p="b"} in_doubt`]
   expect listed(totals(change.families[0], [])) == [`{} 30`]

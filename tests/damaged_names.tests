@@ -1,8 +1,10 @@
-// Samples whose names can't be read.
+// Lines whose names can't be read.
 
-import metriclines { Report, parse }
+import metriclines { parse }
+import ./helpers/bytes { damaged_copies, digits, letters }
+import ./helpers/reports { names_in, problems_in }
 
-fn with_second_line(line: [u8]) -> Report {
+fn with_second_line(line: [u8]) -> List<u8> {
   rest = [
     `h_bucket{le="100"} 10`,
     `h_bucket{le="+Inf"} 10`,
@@ -12,31 +14,44 @@ fn with_second_line(line: [u8]) -> Report {
     "u 1",
   ]
 
-  parse(concat([`h_bucket{le="1"} 0`, "\n", line, "\n", rest.join("\n")]))
+  concat([`h_bucket{le="1"} 0`, "\n", line, "\n", rest.join("\n")])
 }
 
-fn names_in(report: Report) -> List<Text> { report.families.map(family => family.name) }
+test "a line with no name, or with broken UTF-8, costs no other family" {
+  text = concat(["a 1\na.b 2\nc\{d='", [0xc3], "'} 3\ne 4"])
+  expect names_in(text) == ["a", "e"]
+  expect problems_in(text) == [
+    "line 2, column 1: expected a metric name",
+    "line 3, column 5: c: this text isn't valid UTF-8",
+  ]
+}
 
-fn problems_in(report: Report) -> List<Text> { report.problems.map(problem => "{problem}") }
+test "a HELP line whose name has labels is reported, and isn't its family's help" {
+  text = "# HELP a\{x='1'} One.\na\{x='1'} 1\na\{x='2'} 2\n"
+  expect parse(text).family("a") is some(family) and family.help is none
+  expect problems_in(text) == ["line 1, column 8: expected a metric name"]
+  expect names_in(text + "# HELP a\{x='2'} Two.") == ["a"]
+}
 
 test "a bucket's line that's damaged just after its name rejects the histogram" {
-  report = with_second_line(each("", " \t") + `h_bucket,{le="2"} 10`)
-  expect names_in(report) == ["u"]
+  text = with_second_line(each("", " \t") + `h_bucket,{le="2"} 10`)
+  report = parse(text)
+  expect names_in(text) == ["u"]
   expect report.problems is [only] and only.line == 2 and only.family == "h"
   expect report.family("h") fails
 }
 
 test "it's reported like any other malformed bucket line" {
   declared = "# TYPE h histogram\nh_sum 1\nh_count 1\nh_bucket,\{le='+Inf'} 1\n"
-  expect problems_in(parse(declared)) == ["line 4, column 1: h: expected a metric name"]
-  expect problems_in(parse(declared + "# TYPE h_bucket gauge")) == [
+  expect problems_in(declared) == ["line 4, column 1: h: expected a metric name"]
+  expect problems_in(declared + "# TYPE h_bucket gauge") == [
     "line 4: h: this sample could also belong to h_bucket",
     "line 4: h_bucket: this sample could also belong to h",
   ]
 }
 
 test "any other unreadable name leaves the histogram as it is" {
-  report = with_second_line(
+  text = with_second_line(
     each(
       `h.bucket{le="2"} 10`,
       `h_bucketle="2"} 10`,
@@ -50,6 +65,7 @@ test "any other unreadable name leaves the histogram as it is" {
     )
   )
 
+  report = parse(text)
   expect report.family("h")?.metrics is some(:histogram([one])) and one.value.buckets.size == 3
   expect report.problems is [only] and only.line == 2 and only.family is none
 }
@@ -64,29 +80,17 @@ test "only a histogram has buckets" {
   expect report.problems.all(problem => problem.family is none)
 
   (name, kind) = each(("g", "summary"), ("g_bucket", "histogram"), ("g_bucket", "gauge"))
-  expect names_in(parse("# TYPE {name} {kind}\ng_bucket, 1")) == [name]
+  expect names_in("# TYPE {name} {kind}\ng_bucket, 1") == [name]
 }
 
-// Spelled out, so that it shares nothing with the parser's sets.
-const name_bytes = "abcdefghijklmnopqrstuvwxyzABCDEFGHIJKLMNOPQRSTUVWXYZ0123456789_:"
-
 test "no damage that leaves a bucket's name whole gives a histogram with a bucket missing" {
-  name = "h_bucket"
-  rest = each(`{le="2"} 10`, ` { le = '2' , } 10`).bytes
-  for at in 0..=rest.size {
-    (before, after, past) = (rest[..at], rest[at..], rest[min(at + 1, rest.size)..])
-    var damaged: List<List<u8>> = [copy before, concat([before, past])]
-    for code in 0..256 {
-      damaged.push(concat([before, [u8(code)], after]))
-      damaged.push(concat([before, [u8(code)], past]))
-    }
-
-    for tail in damaged {
-      if tail is [next, ..] and name_bytes.bytes.has(next) { continue }
-      report = with_second_line(concat([name, tail]))
-      is_whole = report.families[0].metrics is :histogram([one]) and one.value.buckets.size == 4
-      is_rejected = names_in(report) == ["u"] and report.problems.any(one => one.family == "h")
-      expect (tail.utf8_lossy(), is_whole or is_rejected) == (tail.utf8_lossy(), true)
-    }
+  name_bytes = letters + digits + ":"
+  for tail in damaged_copies(each(`{le="2"} 10`, ` { le = '2' , } 10`)) {
+    if tail is [next, ..] and name_bytes.bytes.has(next) { continue }
+    text = with_second_line(concat(["h_bucket", tail]))
+    report = parse(text)
+    is_whole = report.families[0].metrics is :histogram([one]) and one.value.buckets.size == 4
+    is_rejected = names_in(text) == ["u"] and report.problems.any(one => one.family == "h")
+    expect (tail.utf8_lossy(), is_whole or is_rejected) == (tail.utf8_lossy(), true)
   }
 }

@@ -1,7 +1,7 @@
 // The messages that a caller prints, and what a service can put in them.
 
 import metriclines { BadTotal, Label, Labels, Omission, change_between, parse, totals }
-import ./helpers/reports { histogram_lines, sound_report }
+import ./helpers/reports { counters, histogram_lines, sound_report }
 
 const written = "p='\u{1b}[2J\r\u{0}\u{9b}é\\n\\\\'"
 const shown = `{p="\x1b[2J\x0d\x00\x9bé\n\\"}`
@@ -22,7 +22,7 @@ test "an ambiguous series prints why it's left out" {
 }
 
 test "an omission shows a label's control characters as escapes, and the label keeps them" {
-  earlier = sound_report(["# TYPE n counter", "n\{{written}} 1"])
+  earlier = counters(["n\{{written}} 1"])
   [gone] = change_between(earlier, parse("")).left_out else panic("not one omission")
   expect "{gone}" == "n{shown}: the later report doesn't have this series"
 

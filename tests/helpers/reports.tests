@@ -1,6 +1,6 @@
-// Writes small reports for the tests of changes, totals and estimates.
+// Writes small reports for the tests, and describes reports and changes as text.
 
-import metriclines { Change, Family, Histogram, Report, SeriesId, Summary }
+import metriclines { Change, Family, Histogram, Report, SeriesId, Summary, parse }
 
 // The lines of one series of a histogram. Its buckets are written as in "1: 5, +Inf: 8".
 pub fn histogram_lines(name: Str, labels: Str, buckets: Str, sum: F64) -> Text {
@@ -15,16 +15,28 @@ pub fn histogram_lines(name: Str, labels: Str, buckets: Str, sum: F64) -> Text {
 }
 
 pub fn sound_report(lines: [Str]) -> Report {
-  report = metriclines.parse(lines.join("\n"))
+  report = parse(lines.join("\n"))
   expect report.problems == []
   report
 }
+
+// Each line is a sample, and each name is declared as a counter.
+pub fn counters(lines: [Str]) -> Report {
+  names = lines.map(line => line[..line.find_in_or_end(name_ends)])
+  sound_report([names.map(name => "# TYPE {name} counter").join("\n"), lines.join("\n")])
+}
+
+const name_ends = ascii_set(" \{")
 
 pub fn histogram_of(buckets: Str) -> Histogram {
   report = sound_report([histogram_lines("h", "", buckets, 0.0)])
   :histogram([one]) = report.families[0].metrics else panic("not one histogram")
   one.value
 }
+
+pub fn names_in(text: [u8]) -> List<Text> { parse(text).families.map(family => family.name) }
+
+pub fn problems_in(text: [u8]) -> List<Text> { parse(text).problems.map(problem => "{problem}") }
 
 // Each series as its labels and its numbers, as in `{path="/a"} 1: 5, +Inf: 8, sum 20`.
 pub fn listed(family: Family) -> List<Text> {
@@ -55,10 +67,15 @@ pub fn omitted(change: Change) -> List<Text> {
   })
 }
 
-// All that a change says: the series that it gives, and then what's new, restarted and left out.
-pub fn told(change: Change) -> List<Text> {
-  change.families.flat_map(family => listed(family).map(one => "{family.name}{one}"))
-    + named(change.new).map(one => "{one} new")
+// What's new, then what has restarted, and then what's left out.
+pub fn remarks(change: Change) -> List<Text> {
+  named(change.new).map(one => "{one} new")
     + named(change.restarted).map(one => "{one} restarted")
     + omitted(change)
+}
+
+// All that a change says: the series that it gives, and then its remarks.
+pub fn told(change: Change) -> List<Text> {
+  change.families.flat_map(family => listed(family).map(one => "{family.name}{one}"))
+    + remarks(change)
 }

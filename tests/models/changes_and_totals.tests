@@ -3,7 +3,7 @@
 
 import metriclines { Family, Report, change_between, totals }
 import random
-import ../helpers/reports { histogram_lines, listed }
+import ../helpers/reports { histogram_lines, listed, remarks }
 
 // The counts are a plain series' value, a summary's count, or a histogram's buckets.
 data Row {
@@ -231,12 +231,7 @@ fn check_steps(ignored: [Text], edit rng: random.Rng) -> List<Text> {
   expect change.families.map(one => (one.name, listed(one)))
     == families.map(one => (one.name, shown(one)))
 
-  var found = change.left_out.map(one => {
-    "{one.family}{one.labels.map(labels => "{labels}") else ""} {one.cause.name}"
-  })
-
-  found.append(change.new.map(one => "{one.family}{one.labels} new"))
-  found.append(change.restarted.map(one => "{one.family}{one.labels} restarted"))
+  var found = remarks(change)
   expect found.sorted() == notes.sorted()
 
   for at, family in change.families { found.append(check_totals(family, families[at], edit rng)) }

@@ -2,9 +2,7 @@
 // is written from README.md and NOTES.md, and calls none of the parser's code.
 
 import /src/lines { parse_line }
-
-const letters = "abcdefghijklmnopqrstuvwxyzABCDEFGHIJKLMNOPQRSTUVWXYZ_"
-const digits = "0123456789"
+import ../helpers/bytes { damaged_copies, digits, letters }
 
 // Between them, they have every part of the format.
 const sound_lines: List<Text> = [
@@ -188,15 +186,7 @@ fn expect_agreement(line: [u8]) {
 test "a line with any one byte added, changed or lost is read as the grammar says" {
   line = each(sound_lines).bytes
   expect not expected(line).starts_with("bad") and expected(line) != "nameless"
-  for at in 0..=line.size {
-    (before, after, past) = (line[..at], line[at..], line[min(at + 1, line.size)..])
-    expect_agreement(before)
-    expect_agreement(concat([before, past]))
-    for code in 0..256 {
-      expect_agreement(concat([before, [u8(code)], after]))
-      expect_agreement(concat([before, [u8(code)], past]))
-    }
-  }
+  for damaged in damaged_copies(line) { expect_agreement(damaged) }
 }
 
 test "so is one that's spliced from pieces of sound lines" (pieces: List<(u8, u8, u8)>) {
