@@ -25,7 +25,9 @@ test "after a failed fetch, only gauges and untyped series are new" {
 test "a damaged line doesn't make its series new, and the others are still compared" {
   earlier = parse(["# TYPE n counter", `n{p="a"} 1000000`, `n,{p="b"} 1000000`].join("\n"))
   later = counters([`n{p="a"} 1000030`, `n{p="b"} 1000030`])
-  change = change_between(earlier, later, ["other"][..each(0, 1)])
+
+  // Ignoring any label, even one that no series has, makes the package match series another way.
+  change = each(change_between(earlier, later), change_between(earlier, later, ["other"]))
   expect told(change) == [`n{p="a"} 30`, `n{p="b"} in_doubt`]
   expect listed(totals(change.families[0], [])) == [`{} 30`]
   expect "{change.left_out[0]}"

@@ -257,14 +257,29 @@ fn check_totals(family: Family, plain: Plain, edit rng: random.Rng) -> List<Text
   []
 }
 
+// Each of these has to come up often, or the reports would show little.
+const outcomes: List<Text> = [
+  "new",
+  "restarted",
+  "rejected",
+  "other_type",
+  "gone",
+  "earlier_timestamp",
+  "other_bounds",
+  "not_finite",
+  "in_doubt",
+  "total_other_bounds",
+  "total_infinite_count",
+]
+
 test "changes and totals are the model's" {
   var rng = random.new(1), seen = Map<Text, Int>()
   for _ in 0..1000 {
     for word in check_steps([], edit rng) { seen.increment(word) }
   }
 
-  // New, restarted, each obstacle and each cause but :ambiguous has to come up.
-  expect seen.size == 11 and seen.all((_, times) => times >= 10)
+  expect seen.keys().sorted() == outcomes.sorted()
+  expect seen.all((_, times) => times >= 10)
 }
 
 fn draw_ignored(edit rng: random.Rng) -> List<Text> {
@@ -278,7 +293,8 @@ test "they're the model's when labels are ignored" {
     for word in check_steps(draw_ignored(edit rng), edit rng) { seen.increment(word) }
   }
 
-  expect seen.size == 12 and seen.all((_, times) => times >= 10)
+  expect seen.keys().sorted() == (outcomes + ["ambiguous"]).sorted()
+  expect seen.all((_, times) => times >= 10)
 }
 
 // This gives `stet test --for` new reports.

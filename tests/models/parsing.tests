@@ -246,7 +246,11 @@ fn without_column(problem: Problem) -> Problem {
   Problem { ..problem, reason: malformed(error.mistake) }
 }
 
-fn without_digits(text: Str) -> Text { text.split_in(ascii_set("0123456789")).list().join("") }
+// Puts an N in place of each number.
+fn without_numbers(message: Str) -> Text {
+  runs = message.bytes.chunks_by(byte => byte.is_digit())
+  runs.map(run => if run[0].is_digit() { "N" } else { run.utf8_lossy() }).join("")
+}
 
 // Draws a text, and returns its report if the model agrees with that.
 fn checked_report(edit rng: random.Rng) -> Report {
@@ -259,19 +263,49 @@ fn checked_report(edit rng: random.Rng) -> Report {
   report
 }
 
+// Each message that a drawn text can lead to.
+const possible_messages: List<Text> = [
+  "expected a metric name",
+  "expected a number that fits in N bits, +Inf, -Inf or NaN",
+  "expected counter, gauge, histogram, summary or untyped",
+  "line N declares another type",
+  "line N has other help",
+  "this sample could also belong to a",
+  "this sample could also belong to a_count",
+  "this sample could also belong to a_sum",
+  "this sample could also belong to b",
+  "this sample could also belong to b_bucket",
+  "a histogram's samples have to end in _bucket, _sum or _count",
+  "this sample needs the label le",
+  "this sample needs the label quantile",
+  "a sum or a count can't have the label le",
+  "a sum or a count can't have the label quantile",
+  "le has to be a number or +Inf",
+  "quantile has to be a number from N to N",
+  "a count has to be finite, and can't be negative",
+  "a counter can't be negative",
+  "this series is a duplicate of line N",
+  "this timestamp differs from line N, in the same series",
+  "this series has no bucket for +Inf",
+  "this series has no sum",
+  "this series has no count",
+  "this bucket counts fewer than the lower one on line N",
+  "this count differs from the +Inf bucket on line N",
+]
+
 test "the families and the problems are the model's, in any order of lines and labels" {
   var rng = random.new(1), histograms = 0, rejections = 0, messages = Map<Text, Int>()
   for _ in 0..2000 {
     report = checked_report(edit rng)
     histograms += report.families.count(family => family.metrics is :histogram([_, ..]))
     rejections += Set.of(report.problems.filter_map(problem => problem.family)).size
-    for problem in report.problems { messages.increment(without_digits("{problem.reason}")) }
+    for problem in report.problems { messages.increment(without_numbers("{problem.reason}")) }
   }
 
-  // Otherwise the texts would be too easy, or too broken, to show much. Each message that
-  // they can lead to has to come up.
+  // Otherwise the texts would be too easy, or too broken, to show much.
   expect histograms > 300 and rejections > 300
-  expect messages.size == 26 and messages.all((_, times) => times >= 10)
+  expect messages.keys().sorted() == possible_messages.sorted()
+  expect messages.all((_, times) => times >= 10)
 }
 
 // This gives `stet test --for` new texts.
