@@ -74,7 +74,7 @@ test "a mistake in a declaration is reported at its column" {
   expect error_in(concat(["# HELP a ", [0xff]])) == (10, :not_utf8)
 }
 
-test "a mistake is reported at its column" {
+test "a mistake in a sample is reported at its column" {
   expect error_in(each("1a 1", "a-1", "a.b 1", "é 1", `{a="b"} 1`)) == (1, :bad_metric_name)
   expect error_in(each(`a{1="x"} 1`, `a{,} 1`, `a{`)) == (3, :bad_label_name)
   expect error_in(each(`a{b} 1`, `a{b:c="x"} 1`)) == (4, :missing_equals)

@@ -12,7 +12,7 @@ test "le and quantile are read as numbers, and aren't labels of the series" {
   expect meaning_of(`a{quantile="1"} NaN`, :summary, :quantile) == (`{}`, 1.0)
 }
 
-test "they're ordinary labels in any other kind" {
+test "le is an ordinary label outside a histogram, and so is quantile outside a summary" {
   expect meaning_of(`a{le="x",quantile="y"} 1`, :gauge, :value).0 == `{le="x",quantile="y"}`
   expect meaning_of(`a{quantile="y"} 1`, :histogram, :sum).0 == `{quantile="y"}`
   expect meaning_of(`a{le="x"} 1`, :summary, :count).0 == `{le="x"}`
@@ -27,7 +27,7 @@ test "a bucket needs a bound, and a quantile needs a rank" {
   expect meaning_of("a\{quantile='{rank}'} 1", :summary, :quantile) fails :bad_quantile
 }
 
-test "a sum or a count has neither" {
+test "a histogram's sum or count can't have le, nor a summary's quantile" {
   role = each(Role.sum, Role.count)
   expect meaning_of(`a{le="1"} 1`, :histogram, role) fails :misplaced_label("le")
   expect meaning_of(`a{quantile="1"} 1`, :summary, role) fails :misplaced_label("quantile")

@@ -59,7 +59,7 @@ test "a timestamp that went back outranks the rule for the type" {
   expect outcome_of(at(2000, 5.0), later, of_gauge) == :left_out(:earlier_timestamp)
 }
 
-test "one that's missing, the same or later doesn't" {
+test "a series whose timestamp is missing, the same or later is still compared" {
   expect outcome_of(at(none, 5.0), at(-1, 6.0), of_counter) == :continued(1.0)
   expect outcome_of(at(2000, 5.0), at(each(none, some(2000), some(2001)), 6.0), of_counter)
     == :continued(1.0)

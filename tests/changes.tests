@@ -3,7 +3,7 @@
 import metriclines { Change, Omission, Report, SeriesId, change_between, estimate, parse, totals }
 import ./helpers/reports { counters, histogram_lines, listed, named, omitted, sound_report, told }
 
-test "counters and a gauge" {
+test "counters are subtracted, restarted, new or gone, and a gauge gives its later value" {
   earlier = sound_report([
     "# TYPE req counter",
     `req{path="/a",code="200"} 100`,
@@ -37,7 +37,7 @@ test "counters and a gauge" {
     == [false, true, false]
 }
 
-test "from two scrapes to a percentile" {
+test "the change between two histograms can be totaled, and gives a percentile" {
   earlier = sound_report([
     histogram_lines("lat", "path='/a'", "1: 10, 2: 20, 4: 30, +Inf: 30", 50.0),
     histogram_lines("lat", "path='/b'", "1: 5, 2: 5, 4: 5, +Inf: 5", 2.0),
@@ -60,7 +60,7 @@ test "from two scrapes to a percentile" {
     and estimate(one.value, 0.99) == metriclines.Estimate { value: 4.0, is_lower_limit: true }
 }
 
-test "restarts in a histogram" {
+test "a histogram has restarted if its differences fall, but not if only its sum does" {
   earlier = sound_report([histogram_lines("h", "", "1: 2, +Inf: 10", 40.0)])
   jumped = change_between(earlier, sound_report([histogram_lines("h", "", "1: 9, +Inf: 12", 45.0)]))
   expect jumped.families.map(listed) == [["\{} 1: 9, +Inf: 12, sum 45"]]
@@ -79,7 +79,7 @@ fn summaries(quantile: Int, first: (Int, Int), second: (Int, Int)) -> Report {
   ])
 }
 
-test "a summary" {
+test "a summary's sum and count are subtracted unless its count fell, and its quantiles aren't" {
   change = change_between(summaries(7, (100, 10), (80, 8)), summaries(3, (130, 16), (90, 5)))
   [rpc] = change.families else panic("not one family")
   expect listed(rpc) == [`{a="1"} 0.5 at 3, sum 30, count 6`, `{a="2"} sum 90, count 5`]
@@ -87,7 +87,7 @@ test "a summary" {
   expect listed(totals(rpc, [])) == ["\{} sum 120, count 11"]
 }
 
-test "families that are left out" {
+test "a family is left out if either report rejected it, or its type differs" {
   declared = ["a", "c", "d"].map(name => "# TYPE {name} counter\n").join("")
   earlier = declared + "# TYPE b gauge\n# TYPE e counter\na 5\na 5\nb 1\nc 1\nd 1\ne 1"
   later = declared + "# TYPE b counter\na 9\nb 2\nc -1\nd 4"
@@ -104,7 +104,7 @@ test "a rejected family is listed once, and a line with no name rejects none" {
     == [Omission { family: "a", labels: none, cause: :rejected }]
 }
 
-test "series that are left out" {
+test "a series is left out for an earlier timestamp, other bounds or a counter that isn't finite" {
   earlier = sound_report([
     "# TYPE n counter\nn\{k='1'} 5 2000\nn\{k='2'} NaN\nn\{k='3'} 5 2000",
     histogram_lines("h", "", "1: 1, +Inf: 2", 3.0),

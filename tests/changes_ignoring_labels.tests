@@ -3,7 +3,7 @@
 import metriclines { Report, change_between, estimate }
 import ./helpers/reports { counters, histogram_lines, named, sound_report, told }
 
-test "the label changes" {
+test "a series whose label changes is matched just if that label is ignored" {
   earlier = counters([`req{path="/a",replica="a"} 1000000`])
   later = counters([`req{replica="b",path="/a"} 1000030`])
   expect told(change_between(earlier, later, ["replica"])) == [`req{path="/a",replica="b"} 30`]
@@ -15,14 +15,14 @@ test "the label changes" {
   ]
 }
 
-test "the label comes or goes" {
+test "a series is matched if an ignored label comes or goes" {
   earlier = counters([`n{k="1"} 5`, `n{k="2",replica="a"} 7`])
   later = counters([`n{k="1",replica="b"} 9`, `n{k="2"} 3`])
   expect told(change_between(earlier, later, ["replica"]))
     == [`n{k="1",replica="b"} 4`, `n{k="2"} 3`, `n{k="2"} restarted`]
 }
 
-test "other labels still count" {
+test "series that differ in a label that isn't ignored aren't matched" {
   earlier = counters([`req{path="/a",replica="a"} 5`])
   later = counters([`req{path="/b",replica="b"} 9`])
   expect told(change_between(earlier, later, ["replica"])) == [
@@ -38,7 +38,7 @@ test "a label is only ignored by its whole name, and an empty one still counts" 
   expect told(change) == ["n\{{label}} 9", "n\{{label}} new", `n{replica="a"} gone`]
 }
 
-test "several names" {
+test "several labels can be ignored, and repeated or unused names do no harm" {
   earlier =
     sound_report([histogram_lines("lat", "replica='a',zone='x'", "1: 10, 2: 20, +Inf: 20", 25.0)])
   later =
@@ -54,7 +54,7 @@ test "several names" {
   ]
 }
 
-test "pairs that are left out" {
+test "a matched pair that's left out is listed once, by its later labels" {
   earlier = sound_report([
     "# TYPE n counter\nn\{replica='a'} 5 2000",
     histogram_lines("h", "replica='a'", "1: 1, +Inf: 2", 3.0),
@@ -79,7 +79,7 @@ fn gauge_and_summary(replica: Str, workers: Int, median: Int, sum: Int, count: I
   ])
 }
 
-test "a gauge and a summary" {
+test "gauges and summaries are matched too, and ignoring quantile keeps a summary's quantiles" {
   earlier = gauge_and_summary("a", 9, 7, 100, 10)
   later = gauge_and_summary("b", 3, 3, 130, 16)
   expect told(change_between(earlier, later, ["replica", "quantile"]))

@@ -34,14 +34,14 @@ test "a damaged line doesn't make its series new, and the others are still compa
     == `n{p="b"}: the earlier report may have lost this series, so its change isn't known`
 }
 
-test "one sound family is enough, and only the earlier report can be in doubt" {
+test "a report with one sound family isn't in doubt, and doubt in the later one doesn't count" {
   later = parse("# TYPE n counter\nn 5\n" + each("", "?"))
   expect told(change_between(parse("# TYPE n counter"), later)) == [`n{} 5`, `n{} new`]
   expect told(change_between(parse("u 1\nx 1\nx 2"), later))
     == [`n{} 5`, `n{} new`, "x rejected", `u{} gone`]
 }
 
-test "a series that has another cause is listed once, with that" {
+test "a series in doubt that has another cause is listed once, with that cause" {
   expect told(change_between(parse(""), parse("# TYPE n counter\nn NaN"))) == [`n{} not_finite`]
 }
 

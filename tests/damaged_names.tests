@@ -41,7 +41,7 @@ test "a bucket's line that's damaged just after its name rejects the histogram" 
   expect report.family("h") fails
 }
 
-test "it's reported like any other malformed bucket line" {
+test "a bucket's line with a damaged name is reported like any other malformed bucket line" {
   declared = "# TYPE h histogram\nh_sum 1\nh_count 1\nh_bucket,\{le='+Inf'} 1\n"
   expect problems_in(declared) == ["line 4, column 1: h: expected a metric name"]
   expect problems_in(declared + "# TYPE h_bucket gauge") == [
@@ -50,7 +50,7 @@ test "it's reported like any other malformed bucket line" {
   ]
 }
 
-test "any other unreadable name leaves the histogram as it is" {
+test "an unreadable name that isn't a sample's whole x_bucket leaves the histogram as it is" {
   text = with_second_line(
     each(
       `h.bucket{le="2"} 10`,
@@ -70,7 +70,7 @@ test "any other unreadable name leaves the histogram as it is" {
   expect report.problems is [only] and only.line == 2 and only.family is none
 }
 
-test "only a histogram has buckets" {
+test "a damaged x_bucket line rejects nothing unless x is a histogram" {
   report = parse(["# TYPE g gauge", "g 1", `g_bucket,{le="2"} 10`, "g.max 2"].join("\n"))
   expect report.families is [g]
     and g.name == "g"

@@ -6,7 +6,7 @@ import ./helpers/reports { counters, histogram_lines, sound_report }
 const written = "p='\u{1b}[2J\r\u{0}\u{9b}é\\n\\\\'"
 const shown = `{p="\x1b[2J\x0d\x00\x9bé\n\\"}`
 
-test "the other causes print too" {
+test "an omission says that a family was rejected or changed type, or that a series is gone" {
   change = change_between(parse("a x\nb 1\n# TYPE c counter\nc NaN"), parse("# TYPE b gauge"))
   expect change.left_out.map(one => "{one}") == [
     "a: one of the reports rejected this family",
@@ -31,7 +31,7 @@ test "an omission shows a label's control characters as escapes, and the label k
   expect parse("n{labels} 1").families[0].metrics is :untyped([one]) and one.labels == labels
 }
 
-test "so does a failed total" {
+test "a failed total shows a label's control characters as escapes" {
   report = sound_report([
     histogram_lines("h", "q='1',{written}", "1: 1, +Inf: 2", 3.0),
     histogram_lines("h", "q='2',{written}", "2: 1, +Inf: 2", 3.0),

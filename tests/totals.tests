@@ -84,7 +84,7 @@ test "the count of a histogram or a summary can't overflow" {
   expect failure_of(each(histograms, summaries), []) == "a\{}: the count would be infinite"
 }
 
-test "any other number can" {
+test "a total of counters or of sums may be infinite or NaN" {
   counters = family_of(["# TYPE a counter", "a\{z='x'} 1e308", "a\{z='y'} 1e308"])
   expect listed(totals(counters, [])) == ["\{} Infinity"]
 
@@ -107,7 +107,7 @@ test "a summary loses its quantiles, even if it's alone in its total" {
   expect listed(totals(family, ["z"])) == [`{z="x"} sum 100, count 10`, `{z="y"} sum 80, count 8`]
 }
 
-test "the names can be Texts that the caller worked out" {
+test "the names to keep can be Texts that the caller worked out" {
   names: List<Text> = ["z"]
   expect listed(totals(family_of(["a\{y='1',z='2'} 3"]), names)) == [`{z="2"} 3`]
 }

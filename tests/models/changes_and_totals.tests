@@ -287,7 +287,7 @@ fn draw_ignored(edit rng: random.Rng) -> List<Text> {
   List.filled_by(1 + rng.below(3), _ => names[rng.below(names.size)])
 }
 
-test "they're the model's when labels are ignored" {
+test "changes and totals are the model's when labels are ignored" {
   var rng = random.new(2), seen = Map<Text, Int>()
   for _ in 0..1000 {
     for word in check_steps(draw_ignored(edit rng), edit rng) { seen.increment(word) }
@@ -298,7 +298,7 @@ test "they're the model's when labels are ignored" {
 }
 
 // This gives `stet test --for` new reports.
-test "they're the model's for any seed" (seed: u64) {
+test "changes and totals are the model's, for any seed" (seed: u64) {
   var rng = random.new(seed)
   _ = check_steps([], edit rng)
   _ = check_steps(draw_ignored(edit rng), edit rng)

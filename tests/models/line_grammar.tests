@@ -189,7 +189,9 @@ test "a line with any one byte added, changed or lost is read as the grammar say
   for damaged in damaged_copies(line) { expect_agreement(damaged) }
 }
 
-test "so is one that's spliced from pieces of sound lines" (pieces: List<(u8, u8, u8)>) {
+test "a line that's spliced from sound ones is read as the grammar says" (
+  pieces: List<(u8, u8, u8)>,
+) {
   var line = copy each(sound_lines).bytes
   for (choice, from, to) in pieces {
     other = sound_lines[Int(choice) % sound_lines.size].bytes

@@ -309,7 +309,7 @@ test "the families and the problems are the model's, in any order of lines and l
 }
 
 // This gives `stet test --for` new texts.
-test "they're the model's for any seed" (seed: u64) {
+test "the families and the problems are the model's, for any seed" (seed: u64) {
   var rng = random.new(seed)
   _ = checked_report(edit rng)
 }
