@@ -32,6 +32,7 @@ pub fn Matcher.new<T: Owned>(
 
   // This only borrows, since copying labels takes about as long as parsing them did.
   var unmatched = Map<[Label], Size>()
+  unmatched.reserve(earlier.size)
   for at, one in earlier { unmatched.put(one.labels.items, at) }
   :exact(unmatched)
 }

@@ -157,6 +157,7 @@ fn Change.compare_series<T: Owned + Copy>(
   Comparison { family, ignored, .. } = comparison
   var matcher = Matcher.new(earlier, later, ignored)
   var given = List<Series<T>>()
+  given.reserve(later.size)
   for at, one in later {
     invariant matcher.has_reached(at, earlier, later, ignored)
     invariant @has_given(old self, comparison, earlier, later[..at], given, rule)
